@@ -6,10 +6,9 @@ import server/http
 import server/row
 import server/verbs { Verbs }
 import ./access { Adviser, Role }
+import ./names { Name }
 
 pub fn add_routes(edit router: http.Router<Text>) { router.change("POST /accounts", add_account) }
-
-type Name = Text where 1 <= it.char_count() <= 100
 
 data NewAccount is Json { name: Name, role: Role }
 
