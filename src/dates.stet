@@ -3,6 +3,10 @@ import time { Date, DayNumber, YearMonth }
 
 pub type Day = DayNumber
 
+// The ends of the calendar, in the years 0 and 9999.
+pub const first_day = -719_528
+pub const last_day = 2_932_896
+
 // A date that's known to lie between two days, both included. They're the same if it's exact.
 pub data Span { first: Day, last: Day } where first <= last
 

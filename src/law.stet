@@ -41,10 +41,8 @@ fn is_timeline(rules: [Rule]) -> Bool {
     and every i in 1..rules.size { rules[i - 1].first_day() < rules[i].first_day() }
 }
 
-const earliest_day = -719_528
-
 fn Rule.first_day(self) -> Day {
-  if @starts_on is some(date) { date.day_number() } else { earliest_day }
+  if @starts_on is some(date) { date.day_number() } else { dates.first_day }
 }
 
 // Some days on all of which one rule is in force.
