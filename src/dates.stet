@@ -64,3 +64,9 @@ pub fn age(born: Day, on: Day) -> Int {
     date.month > birth.month or (date.month == birth.month and date.day >= birth.day)
   date.year - birth.year - if has_had_birthday { 0 } else { 1 }
 }
+
+// Nobody is older for being born later, or on an earlier day.
+pub proof fn age_grows(born: Day, on: Day, born_earlier: Day, on_later: Day) {
+  require born_earlier <= born, on <= on_later
+  claim age(born, on) <= age(born_earlier, on_later)
+}

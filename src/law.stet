@@ -45,17 +45,47 @@ fn Rule.first_day(self) -> Day {
   if @starts_on is some(date) { date.day_number() } else { dates.first_day }
 }
 
+// The rule in force on a day is the last one to have started.
+pub spec fn rule_on(rules: Rules, day: Int) -> Rule {
+  rules.last_where(rule => rule.starts_on is not some(start) or start.day_number() <= day)
+    else rules[0]
+}
+
 // Some days on all of which one rule is in force.
 pub data Period { days: Span, rule: read Rule }
 
 // Splits a span wherever the law changes, earliest first.
 pub fn periods(rules: Rules, span: Span) -> List<Period> {
+  claim every day: Int { span.has(day) == any period in result { period.days.has(day) } }
+  claim every period in result {
+    every day: Int { if period.days.has(day) { identical(period.rule, rule_on(rules, day)) } }
+  }
+
   var found = List<Period>()
   for i, rule in rules {
+    invariant every day: Int {
+      (span.has(day) and (i == rules.size or day < rules[i].first_day()))
+        == any period in found { period.days.has(day) }
+    }
+    invariant every period in found {
+      every day: Int { if period.days.has(day) { identical(period.rule, rule_on(rules, day)) } }
+    }
+    proof rule_lasts(rules, i)
+
     first = max(span.first, rule.first_day())
     last = if i + 1 < rules.size { min(span.last, rules[i + 1].first_day() - 1) } else { span.last }
     if first <= last { found.push(Period { days: Span { first, last }, rule }) }
   }
 
   found
+}
+
+// A rule is in force from its start until the next one's.
+proof fn rule_lasts(rules: Rules, at: Int) {
+  require 0 <= at < rules.size
+  claim every day: Day {
+    if rules[at].first_day() <= day and (at + 1 == rules.size or day < rules[at + 1].first_day()) {
+      identical(rule_on(rules, day), rules[at])
+    }
+  }
 }
