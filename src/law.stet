@@ -56,9 +56,14 @@ pub data Period { days: Span, rule: read Rule }
 
 // Splits a span wherever the law changes, earliest first.
 pub fn periods(rules: Rules, span: Span) -> List<Period> {
-  claim every day: Int { span.has(day) == any period in result { period.days.has(day) } }
+  claim every day: Int {
+    span.has(day) == any period in result { period.days.has(day) }
+  }
+
   claim every period in result {
-    every day: Int { if period.days.has(day) { identical(period.rule, rule_on(rules, day)) } }
+    every day: Int {
+      if period.days.has(day) { identical(period.rule, rule_on(rules, day)) }
+    }
   }
 
   var found = List<Period>()
@@ -67,9 +72,13 @@ pub fn periods(rules: Rules, span: Span) -> List<Period> {
       (span.has(day) and (i == rules.size or day < rules[i].first_day()))
         == any period in found { period.days.has(day) }
     }
+
     invariant every period in found {
-      every day: Int { if period.days.has(day) { identical(period.rule, rule_on(rules, day)) } }
+      every day: Int {
+        if period.days.has(day) { identical(period.rule, rule_on(rules, day)) }
+      }
     }
+
     proof rule_lasts(rules, i)
 
     first = max(span.first, rule.first_day())
