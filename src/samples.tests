@@ -1,6 +1,7 @@
 // Short ways for tests to write the core's values.
 import time { Date }
 import ./dates { Day, Span }
+import ./family { Event, Family, Parentage, Person, applicant }
 import ./law { ParentRole, Rule }
 import ./names { Handle }
 
@@ -17,4 +18,37 @@ pub fn generous(name: Handle, starts_on: Str = "") -> Rule {
     passes_through: Set.of(ParentRole.all),
     lost_by: Set(),
   }
+}
+
+pub fn only_applicant(born: Str, born_in: Handle = "us") -> Family {
+  Family { people: Map.of_pairs([(applicant, Person { name: "Ann", born: span(born), born_in })]) }
+}
+
+pub fn add_parent(
+  edit family: Family,
+  child: Handle,
+  role: ParentRole,
+  id: Handle,
+  born: Str,
+  born_in: Handle = "us",
+  adopted: Str = "",
+) {
+  family.people[id] = Person { name: "Someone", born: span(born), born_in }
+  link(edit family, child, role, id, adopted)
+}
+
+pub fn link(
+  edit family: Family,
+  child: Handle,
+  role: ParentRole,
+  parent: Handle,
+  adopted: Str = "",
+) {
+  family.people[child].parents[parent] = Parentage { role, adopted: Span.read(adopted) }
+}
+
+// The event is called "oath-" and then the country.
+pub fn naturalize(edit family: Family, person: Handle, country: Handle, date: Str) {
+  event = Event { kind: :naturalization, country, date: span(date) }
+  family.people[person].events["oath-{country}"] = event
 }

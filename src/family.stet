@@ -1,0 +1,167 @@
+// What a client says about their family, and whether it could be true.
+import json { Json }
+import sql { Row }
+import ./dates { Day, Span }
+import ./law { ParentRole }
+import ./names { Handle, Name }
+
+// The person whose claim is screened.
+pub const applicant: Handle = "applicant"
+
+pub data Family is Json { people: People, records: Records = Map() }
+
+pub type People = Map<Handle, Person> where it.size <= 200, "can't have more than 200 people"
+pub type Records = Map<Handle, Record> where it.size <= 1000, "can't have more than 1000 records"
+
+pub data Person is Json {
+  name: Name,
+  born: Span,
+  born_in: Handle,
+  parents: Parents = Map(),
+  events: Events = Map(),
+}
+
+pub type Parents = Map<Handle, Parentage> where it.size <= 6, "can't have more than 6 parents"
+pub type Events = Map<Handle, Event> where it.size <= 10, "can't have more than 10 events"
+
+// It's a parent by birth unless there's a date of adoption.
+pub data Parentage is Json, Row { role: ParentRole, adopted: Span? = none }
+
+pub type EventKind = naturalization | renunciation
+pub EventKind is Json, Row
+
+// Someone took a country's citizenship, or gave it up.
+pub data Event is Json, Row { kind: EventKind, country: Handle, date: Span }
+
+pub type FactKind = birth | adoption | naturalization | renunciation
+pub FactKind is Json, Row
+
+// Something that has a date, and that a document can prove. An adoption also names the parent, and
+// a naturalization or a renunciation names the event.
+pub data Fact is Json, Row {
+  kind: FactKind,
+  person: Handle,
+  parent: Handle? = none,
+  event: Handle? = none,
+}
+
+// A document that the client holds.
+pub data Record is Json, Row { proves: Fact, description: Name }
+
+pub fn birth_of(person: Handle) -> Fact { Fact { kind: :birth, person } }
+
+pub fn adoption_of(person: Handle, parent: Handle) -> Fact {
+  Fact { kind: :adoption, person, parent }
+}
+
+pub fn event_of(person: Handle, event: Handle, kind: EventKind) -> Fact {
+  match kind {
+    :naturalization => Fact { kind: :naturalization, person, event }
+    :renunciation => Fact { kind: :renunciation, person, event }
+  }
+}
+
+// Returns none if the family has no such fact.
+pub fn Family.date_of(self, fact: Fact) -> Span? {
+  person = try @people.get(fact.person)
+  match fact.kind {
+    :birth => if fact == birth_of(fact.person) { person.born } else { none }
+    :adoption => {
+      parent = try fact.parent
+      parentage = try person.parents.get(parent)
+      if fact == adoption_of(fact.person, parent) { parentage.adopted } else { none }
+    }
+    :naturalization | :renunciation => {
+      id = try fact.event
+      event = try person.events.get(id)
+      if fact == event_of(fact.person, id, event.kind) { event.date } else { none }
+    }
+  }
+}
+
+// ## What can't be true
+
+pub table Flaw        | message: Literal {
+  no_applicant        | "one person must be called applicant"
+  unknown_parent      | "this parent isn't among the people"
+  second_birth_parent | "a person has only one mother and one father by birth"
+  own_ancestor        | "nobody can be their own ancestor"
+  parent_not_older    | "a parent must be born before their child"
+  before_birth        | "this can't have happened before the person was born"
+  in_future           | "this date hasn't come yet"
+  unknown_fact        | "this record is of something that isn't in the case"
+}
+
+// The field is the flaw's path in the family's JSON.
+pub data Refusal { flaw: Flaw, field: Text }
+
+// Fails with a Refusal. An uncertain date is only refused if none of its days is possible.
+pub fn Family.check(self, today: Day) {
+  if not @people.has(applicant) { fail Refusal { flaw: :no_applicant, field: "people" } }
+
+  for id, person in @people {
+    if person.born.first > today { fail Refusal { flaw: :in_future, field: "people.{id}.born" } }
+    if @is_own_ancestor(id) {
+      fail Refusal { flaw: :own_ancestor, field: "people.{id}.parents" }
+    }
+
+    for parent, parentage in person.parents {
+      if @flaw_in_parentage(person, parent, parentage, today) is some(flaw) {
+        fail Refusal { flaw, field: "people.{id}.parents.{parent}" }
+      }
+    }
+
+    for name, event in person.events {
+      if person.flaw_in_date(event.date, today) is some(flaw) {
+        fail Refusal { flaw, field: "people.{id}.events.{name}" }
+      }
+    }
+  }
+
+  for id, record in @records {
+    if @date_of(record.proves) is none {
+      fail Refusal { flaw: :unknown_fact, field: "records.{id}" }
+    }
+  }
+}
+
+fn Family.flaw_in_parentage(
+  self,
+  child: Person,
+  id: Handle,
+  parentage: Parentage,
+  today: Day,
+) -> Flaw? {
+  parent = @people.get(id) else return :unknown_parent
+  if parent.born.first >= child.born.last { return :parent_not_older }
+  if parentage.adopted is some(date) { return child.flaw_in_date(date, today) }
+  if child.parents.count((_, other) => other == parentage) > 1 {
+    :second_birth_parent
+  } else {
+    none
+  }
+}
+
+fn Person.flaw_in_date(self, date: Span, today: Day) -> Flaw? {
+  if date.last < @born.first {
+    :before_birth
+  } else if date.first > today {
+    :in_future
+  } else {
+    none
+  }
+}
+
+// The order of births doesn't rule this out, since uncertain dates may overlap.
+fn Family.is_own_ancestor(self, id: Handle) -> Bool {
+  var seen = Set<Str>(), waiting: List<Str> = [id]
+  while waiting.pop() is some(next) {
+    person = @people.get(next) else continue
+    for parent, _ in person.parents {
+      if parent == id { return true }
+      if seen.add(parent) { waiting.push(parent) }
+    }
+  }
+
+  false
+}
