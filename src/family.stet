@@ -79,17 +79,19 @@ pub fn Family.date_of(self, fact: Fact) -> Span? {
   }
 }
 
-// ## What can't be true
+// ## Families that are refused
 
-pub table Flaw        | message: Literal {
-  no_applicant        | "one person must be called applicant"
-  unknown_parent      | "this parent isn't among the people"
-  second_birth_parent | "a person has only one mother and one father by birth"
-  own_ancestor        | "nobody can be their own ancestor"
-  parent_not_older    | "a parent must be born before their child"
-  before_birth        | "this can't have happened before the person was born"
-  in_future           | "this date hasn't come yet"
-  unknown_fact        | "this record is of something that isn't in the case"
+pub table Flaw         | message: Literal {
+  no_applicant         | "one person must be called applicant"
+  unknown_parent       | "this parent isn't among the people"
+  second_birth_parent  | "a person has only one mother and one father by birth"
+  own_ancestor         | "nobody can be their own ancestor"
+  parent_not_older     | "a parent must be born before their child"
+  before_birth         | "this can't have happened before the person was born"
+  in_future            | "this date hasn't come yet"
+  unknown_fact         | "this record is of something that isn't in the case"
+  too_many_lines       | "a case can't have more than 500 lines"
+  too_many_generations | "a line can't go back more than 12 generations"
 }
 
 // The field is the flaw's path in the family's JSON.
