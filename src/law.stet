@@ -3,7 +3,7 @@ import json { Json }
 import sql { Row }
 import time { Date }
 import ./dates { Day, Span }
-import ./names { Handle }
+import ./names { Handle, Name }
 
 pub type ParentRole = mother | father
 pub ParentRole is Json, Row
@@ -34,6 +34,8 @@ pub const max_rules = 30
 pub type Rules = List<Rule>
   where is_timeline(it),
     "must be 1 to 30 rules in order of starts_on, which only the first leaves out"
+
+pub data Country is Json { code: Handle, name: Name, rules: Rules }
 
 fn is_timeline(rules: [Rule]) -> Bool {
   1 <= rules.size <= max_rules

@@ -2,7 +2,7 @@
 import time { Date }
 import ./dates { Day, Span }
 import ./family { Event, Family, Parentage, Person, applicant }
-import ./law { ParentRole, Rule }
+import ./law { Country, LossCause, ParentRole, Rule, Rules }
 import ./names { Handle }
 
 pub fn span(text: Str) -> Span { Span.read(text) else panic("a test's date is valid") }
@@ -18,6 +18,29 @@ pub fn generous(name: Handle, starts_on: Str = "") -> Rule {
     passes_through: Set.of(ParentRole.all),
     lost_by: Set(),
   }
+}
+
+// Until 1948 only fathers pass it on, and naturalizing abroad ends it. From 1983 there's a limit
+// on generations, adoption counts, and a birth in the country is no longer enough.
+pub fn sample_law() -> Rules {
+  [
+    Rule {
+      ..generous("old"),
+      passes_through: Set.of([ParentRole.father]),
+      lost_by: Set.of(LossCause.all),
+    },
+    generous("equal", "1948-01-01"),
+    Rule {
+      ..generous("new", "1983-07-01"),
+      birthright: false,
+      adopted_before_age: 18,
+      max_generations_abroad: 2,
+    },
+  ]
+}
+
+pub fn veldra() -> Country {
+  Country { code: "veldra", name: "Veldra", rules: sample_law() }
 }
 
 pub fn only_applicant(born: Str, born_in: Handle = "us") -> Family {

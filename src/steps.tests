@@ -1,23 +1,4 @@
-import ./samples { generous, span }
-
-// Until 1948 only fathers pass it on, and naturalizing abroad ends it. From 1983 there's a limit
-// on generations, adoption counts, and a birth in the country is no longer enough.
-fn sample_law() -> Rules {
-  [
-    Rule {
-      ..generous("old"),
-      passes_through: Set.of([ParentRole.father]),
-      lost_by: Set.of(LossCause.all),
-    },
-    generous("equal", "1948-01-01"),
-    Rule {
-      ..generous("new", "1983-07-01"),
-      birthright: false,
-      adopted_before_age: 18,
-      max_generations_abroad: 2,
-    },
-  ]
-}
+import ./samples { sample_law, span }
 
 // The verdict, and then each obstacle, with a question mark if it isn't certain.
 fn Finding.summary(self) -> Text {
