@@ -16,6 +16,7 @@ pub data Step is Json {
   kind: StepKind,
   person: Handle,
   parent: Handle? = none,
+  event: Handle? = none,
   // The date of the person's birth or naturalization.
   date: Span? = none,
   // The rules that were in force over the days of that birth.
@@ -65,9 +66,10 @@ fn first_step(holder: Holder, origin: Origin, country: Country) -> Step {
       obstacle = Explanation { reason: "no_tie_to_country", is_certain: true }
       Step { kind: :birth, person, date: born, verdict: :breaks, obstacles: [obstacle] }
     }
-    :naturalization(_) => Step {
+    :naturalization(event) => Step {
       kind: :naturalization,
       person,
+      event,
       date: holder.naturalized(),
       verdict: :passes,
     }
