@@ -7,6 +7,7 @@ import sql { Row }
 import server/auth
 import server/http { Staff }
 import server/tables
+import ./countries { CountryRow, RuleRow }
 
 // ## Callers
 
@@ -49,4 +50,30 @@ Accounts is tables.OfMember {
 
 pub fn accounts(adviser: Adviser) -> sql.Writable<Accounts, sql.Everyone> {
   Accounts.whole().for_staff(adviser)
+}
+
+pub type Countries {}
+
+Countries is tables.Unowned {
+  name = "country"
+  Public = CountryRow
+}
+
+pub type CountryRules {}
+
+CountryRules is tables.Unowned {
+  name = "rule"
+  Public = RuleRow
+}
+
+pub fn all_countries() -> sql.Rows<CountryRow> { Countries.readable() }
+
+pub fn all_rules() -> sql.Rows<RuleRow> { CountryRules.readable() }
+
+pub fn editable_countries(adviser: Adviser) -> sql.Writable<Countries, sql.Everyone> {
+  Countries.whole().for_staff(adviser)
+}
+
+pub fn editable_rules(adviser: Adviser) -> sql.Writable<CountryRules, sql.Everyone> {
+  CountryRules.whole().for_staff(adviser)
 }

@@ -22,5 +22,47 @@ pub Migrations is db.Schema {
         insert into account (name, role) values ('admin', 'adviser')
         """,
     ),
+    // Dates are ISO text here and below, since Postgres has no year 0 and no "1921-03".
+    db.step(
+      "create_country",
+      """
+        create table country (code text collate "C" primary key, name text not null);
+        create table rule (
+          country text collate "C" not null references country on delete cascade,
+          name text not null,
+          starts_on text collate "C",
+          birthright boolean not null,
+          passes_through text[] not null,
+          adopted_before_age integer,
+          max_generations_abroad integer,
+          lost_by text[] not null,
+          primary key (country, name),
+          unique (country, starts_on))
+        """,
+    ),
+    db.step(
+      "add_sample_countries",
+      """
+        insert into country values
+          ('arvenia', 'Arvenia (fictional)'),
+          ('kestria', 'Kestria (fictional)'),
+          ('tolmark', 'Tolmark (fictional)');
+        insert into rule values
+          ('arvenia', 'civil-code', null, true, array['father'], null, null,
+            array['foreign_naturalization', 'renunciation']),
+          ('arvenia', 'constitution', '1948-01-01', true, array['mother', 'father'], null, null,
+            array['foreign_naturalization', 'renunciation']),
+          ('arvenia', 'dual-act', '1992-08-16', false, array['mother', 'father'], 18, null,
+            array['renunciation']),
+          ('kestria', 'charter', null, true, array['mother', 'father'], 21, 2,
+            array['renunciation']),
+          ('kestria', 'reform', '2005-01-01', false, array['mother', 'father'], 18, 1,
+            array['renunciation']),
+          ('tolmark', 'crown-law', null, true, array['father'], null, 1,
+            array['foreign_naturalization']),
+          ('tolmark', 'republic', '1975-01-01', true, array['mother', 'father'], 16, 3,
+            array['foreign_naturalization', 'renunciation'])
+        """,
+    ),
   ]
 }

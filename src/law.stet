@@ -33,13 +33,14 @@ pub const max_rules = 30
 // Exactly one of these is in force on any day.
 pub type Rules = List<Rule>
   where is_timeline(it),
-    "must be 1 to 30 rules in order of starts_on, which only the first leaves out"
+    "must be 1 to 30 rules with different names, in order of starts_on, which only the first lacks"
 
 pub data Country is Json { code: Handle, name: Name, rules: Rules }
 
 fn is_timeline(rules: [Rule]) -> Bool {
   1 <= rules.size <= max_rules
     and rules[0].starts_on is none
+    and rules.all(rule => rules.count(other => other.name == rule.name) == 1)
     and every i in 1..rules.size { rules[i - 1].first_day() < rules[i].first_day() }
 }
 

@@ -19,7 +19,11 @@ test "rules have to cover every day once" {
   expect is_timeline([first]) and is_timeline([first, second])
   expect not is_timeline([])
   expect not is_timeline([second])
-  expect not is_timeline([first, first])
-  expect not is_timeline([first, second, second])
+  expect not is_timeline([first, generous("second")])
+  expect not is_timeline([first, second, generous("third", "1948-01-01")])
   expect not is_timeline([first, second, generous("third", "1947-12-31")])
+}
+
+test "two rules can't share a name, since a report goes by it" {
+  expect not is_timeline([generous("act"), generous("act", "1948-01-01")])
 }

@@ -1,8 +1,11 @@
 // These tests run the real server beside an empty database, on a simulated network and clock.
+import json
 import server/db { Schema }
 import server/scenarios { anonymous }
 import server/test_db
-import ./serving { add_account, server_keys }
+import ./law { Country, Rule }
+import ./samples { generous, sample_law, veldra }
+import ./serving { add_account, admin, server_keys }
 
 with scenarios
 with Keys, KeyChecks = server_keys()
@@ -15,5 +18,44 @@ test "only an adviser adds accounts" {
     expect anonymous().post("/accounts", body).status() == 401
     expect add_account("ann").post("/accounts", body).status() == 403
     expect add_account("ida", "adviser").post("/accounts", body).status() == 201
+  })
+}
+
+fn rule_set(rules: [Rule]) -> Text {
+  json.object().text("name", "Veldra").put("rules", rules).finish()
+}
+
+test "the sample countries are there from the start" {
+  with_server(() => {
+    ann = add_account("ann")
+    expect ann.get("/countries").int_at("items.size") == 3
+    for code in ["arvenia", "kestria", "tolmark"] {
+      expect ann.get("/countries/{code}").text_at("code") == code
+    }
+
+    expect ann.get("/countries/arvenia").text_at("rules.1.starts_on") == "1948-01-01"
+  })
+}
+
+test "only an adviser enters, replaces and deletes a country's rules" {
+  with_server(() => {
+    ann = add_account("ann")
+    expect ann.put("/countries/veldra", rule_set(sample_law())).status() == 403
+    expect admin().put("/countries/veldra", rule_set(sample_law())).status() == 204
+    expect json.decode<Country>(ann.get("/countries/veldra").body) == veldra()
+
+    expect admin().put("/countries/veldra", rule_set([generous("only")])).status() == 204
+    expect ann.get("/countries/veldra").json_at("rules") == json.encode([generous("only")])
+
+    expect ann.delete("/countries/veldra").status() == 403
+    expect admin().delete("/countries/veldra").status() == 204
+    expect ann.get("/countries/veldra").status() == 404
+  })
+}
+
+test "rules that leave some days uncovered are refused" {
+  with_server(() => {
+    reply = admin().put("/countries/veldra", rule_set([generous("late", "1948-01-01")]))
+    expect reply.status() == 400 and reply.text_at("field") == "rules"
   })
 }
