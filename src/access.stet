@@ -5,7 +5,7 @@ import json { Json }
 import keys
 import sql { Row }
 import server/auth
-import server/http { Staff }
+import server/http { MaybeStaff, SignedIn, Staff }
 import server/tables
 import ./countries { CountryRow, RuleRow }
 
@@ -39,7 +39,7 @@ pub fn sign_in(request: http.SignInRequest, admin_token: keys.Key) -> auth.SignI
   })
 }
 
-// ## Tables
+// ## Accounts and countries
 
 pub type Accounts {}
 
@@ -76,4 +76,96 @@ pub fn editable_countries(adviser: Adviser) -> sql.Writable<Countries, sql.Every
 
 pub fn editable_rules(adviser: Adviser) -> sql.Writable<CountryRules, sql.Everyone> {
   CountryRules.whole().for_staff(adviser)
+}
+
+// ## Cases
+
+pub type Cases {}
+
+Cases is tables.OfMember {
+  name = "client_case"
+  member_column = "client_id"
+}
+
+pub type People {}
+
+People is tables.OfParent {
+  Parent = Cases
+  name = "person"
+  outlives = ["born_in"]  // It's a Handle, but not a person's or a record's.
+  parent_column = "case_id"
+}
+
+pub type Parentages {}
+
+Parentages is tables.OfParent {
+  Parent = Cases
+  name = "parentage"
+  parent_column = "case_id"
+}
+
+pub type Events {}
+
+Events is tables.OfParent {
+  Parent = Cases
+  name = "event"
+  outlives = ["handle", "country"]  // Nor are these.
+  parent_column = "case_id"
+}
+
+pub type Records {}
+
+Records is tables.OfParent {
+  Parent = Cases
+  name = "record"
+  parent_column = "case_id"
+}
+
+// An adviser reads every case, and a client reads their own.
+pub fn seen_cases(user: MaybeStaff<Text>) -> sql.Rows<Cases> {
+  adviser = user.staff else return Cases.readable(user.caller.owner())
+  Cases.whole().for_staff(adviser).read_only()
+}
+
+// Only a case's owner changes it.
+pub fn own_cases(owner: SignedIn<Text>) -> sql.Writable<Cases> { Cases.writable(owner.owner()) }
+
+// The rows of one case. There are none if the caller can't reach it.
+pub data FamilyRows {
+  people: sql.Rows<People>,
+  parentages: sql.Rows<Parentages>,
+  events: sql.Rows<Events>,
+  records: sql.Rows<Records>,
+}
+
+pub fn seen_family(user: MaybeStaff<Text>, case_id: Int) -> FamilyRows {
+  cases = if user.staff is some(adviser) {
+    Cases.whole().for_staff(adviser).as_parents()
+  } else {
+    Cases.as_parents(user.caller.owner())
+  }
+
+  FamilyRows {
+    people: People.under(cases).readable().where("case_id = {case_id}"),
+    parentages: Parentages.under(cases).readable().where("case_id = {case_id}"),
+    events: Events.under(cases).readable().where("case_id = {case_id}"),
+    records: Records.under(cases).readable().where("case_id = {case_id}"),
+  }
+}
+
+pub data OwnFamily {
+  people: sql.Writable<People>,
+  parentages: sql.Writable<Parentages>,
+  events: sql.Writable<Events>,
+  records: sql.Writable<Records>,
+}
+
+pub fn own_family(owner: SignedIn<Text>, case_id: Int) -> OwnFamily {
+  cases = Cases.as_parents(owner.owner())
+  OwnFamily {
+    people: People.under(cases).writable().under_parent(case_id),
+    parentages: Parentages.under(cases).writable().under_parent(case_id),
+    events: Events.under(cases).writable().under_parent(case_id),
+    records: Records.under(cases).writable().under_parent(case_id),
+  }
 }

@@ -64,5 +64,54 @@ pub Migrations is db.Schema {
             array['foreign_naturalization', 'renunciation'])
         """,
     ),
+    // The keys within a case are deferred, so that a person can be replaced by a delete and an
+    // insert.
+    db.step(
+      "create_case",
+      """
+        create table client_case (
+          id bigserial primary key,
+          client_id bigint not null references account,
+          opened_at timestamptz not null);
+        create index on client_case (client_id, id);
+        create table person (
+          case_id bigint not null references client_case on delete cascade,
+          handle text collate "C" not null,
+          name text not null,
+          born text not null,
+          born_in text not null,
+          primary key (case_id, handle));
+        create table parentage (
+          case_id bigint not null references client_case on delete cascade,
+          child text collate "C" not null,
+          parent text collate "C" not null,
+          role text not null check (role in ('mother', 'father')),
+          adopted text,
+          primary key (case_id, child, parent),
+          foreign key (case_id, child) references person initially deferred,
+          foreign key (case_id, parent) references person initially deferred);
+        create table event (
+          case_id bigint not null references client_case on delete cascade,
+          person text collate "C" not null,
+          handle text collate "C" not null,
+          kind text not null check (kind in ('naturalization', 'renunciation')),
+          country text not null,
+          date text not null,
+          primary key (case_id, person, handle),
+          foreign key (case_id, person) references person initially deferred);
+        create table record (
+          case_id bigint not null references client_case on delete cascade,
+          handle text collate "C" not null,
+          kind text not null check (kind in ('birth', 'adoption', 'naturalization', 'renunciation')),
+          person text collate "C" not null,
+          parent text collate "C",
+          event text collate "C",
+          description text not null,
+          primary key (case_id, handle),
+          foreign key (case_id, person) references person initially deferred,
+          foreign key (case_id, person, parent) references parentage initially deferred,
+          foreign key (case_id, person, event) references event initially deferred)
+        """,
+    ),
   ]
 }

@@ -10,12 +10,14 @@ import server/db { Db, Tx }
 import server/http
 import ./access { Role }
 import ./accounts
+import ./cases
 import ./countries
 import ./database
 
 fn add_routes(edit router: http.Router<Text>) {
   accounts.add_routes(edit router)
   countries.add_routes(edit router)
+  cases.add_routes(edit router)
   router.health("/healthz", () => true)
 }
 

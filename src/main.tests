@@ -1,11 +1,12 @@
 // These tests run the real server beside an empty database, on a simulated network and clock.
 import json
 import server/db { Schema }
-import server/scenarios { anonymous }
+import server/scenarios { TestClient, anonymous, kill, start }
 import server/test_db
+import ./family { Family, Record, adoption_of, applicant }
 import ./law { Country, Rule }
-import ./samples { generous, sample_law, veldra }
-import ./serving { add_account, admin, server_keys }
+import ./samples { add_parent, generous, naturalize, only_applicant, sample_law, veldra }
+import ./serving { add_account, admin, open_case, server_keys }
 
 with scenarios
 with Keys, KeyChecks = server_keys()
@@ -57,5 +58,65 @@ test "rules that leave some days uncovered are refused" {
   with_server(() => {
     reply = admin().put("/countries/veldra", rule_set([generous("late", "1948-01-01")]))
     expect reply.status() == 400 and reply.text_at("field") == "rules"
+  })
+}
+
+// It has a row in each of the four tables.
+fn small_family() -> Family {
+  var family = only_applicant("1990-05-01")
+  add_parent(edit family, applicant, :mother, "mom", "1958/1960", "kestria", adopted: "1991-02")
+  naturalize(edit family, "mom", "us", "1985")
+  family.records["decree"] = Record { proves: adoption_of(applicant, "mom"), description: "Decree" }
+  family
+}
+
+fn read_case(client: TestClient, path: Str) -> Family { json.decode<Family>(client.get(path).body) }
+
+test "a case outlasts a restart, and leaves nothing behind when it's deleted" {
+  with_server(() => {
+    ann = add_account("ann")
+    path = open_case(ann, small_family())
+    kill()
+    start([])
+    expect read_case(ann, path) == small_family()
+
+    expect ann.delete(path).status() == 204
+    expect ann.get(path).status() == 404
+    expect test_db.rows("select handle from person").is_empty()
+  })
+}
+
+test "an adviser can read a client's case, and another client can't" {
+  with_server(() => {
+    (ann, bob) = (add_account("ann"), add_account("bob"))
+    path = open_case(ann, small_family())
+    expect read_case(admin(), path) == small_family()
+    expect [ann, admin(), bob].map(user => user.get("/cases").int_at("items.size")) == [1, 1, 0]
+    expect bob.get(path).status() == 404
+    expect bob.delete(path).status() == 404 and admin().delete(path).status() == 404
+  })
+}
+
+test "a family that can't be true is refused, with the field at fault" {
+  with_server(() => {
+    ann = add_account("ann")
+    var family = small_family()
+    naturalize(edit family, "mom", "ca", "1950")
+    reply = ann.post("/cases", json.encode(family))
+    expect reply.status() == 422 and reply.text_at("code") == "before_birth"
+    expect reply.text_at("field") == "people.mom.events.oath-ca"
+
+    expect ann.post("/cases", json.encode(small_family()).replace("mom", "Mom")).status() == 400
+    expect ann.get("/cases").int_at("items.size") == 0
+  })
+}
+
+test "an account's cases stop at the quota" {
+  with_server(() => {
+    ann = add_account("ann")
+    body = json.encode(only_applicant("1990"))
+    for _ in 0..100 { expect ann.post("/cases", body).status() == 201 }
+
+    expect ann.post("/cases", body).text_at("code") == "too_many_cases"
   })
 }

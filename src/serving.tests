@@ -3,6 +3,7 @@
 import json
 import keys { FakeKeys }
 import server/scenarios { TestClient, as_user }
+import ./family { Family }
 
 const admin_token: Str = "the admin's token for tests"
 
@@ -20,4 +21,9 @@ pub fn admin() -> TestClient { with_token("admin", admin_token) }
 pub fn add_account(name: Str, role: Str = "client") -> TestClient {
   body = json.object().text("name", name).text("role", role).finish()
   with_token(name, admin().post("/accounts", body).text_at("token"))
+}
+
+// Returns the new case's path.
+pub fn open_case(client: TestClient, family: Family) -> Text {
+  "/cases/{client.post("/cases", json.encode(family)).int_at("id")}"
 }

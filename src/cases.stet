@@ -1,0 +1,53 @@
+// A case is one applicant's family. Its client supplies it, and advisers can read it.
+import error
+import json { Json }
+import sql { Row }
+import server/db { Tx }
+import server/http { Created, MaybeStaff, SignedIn }
+import server/owned
+import server/row
+import server/verbs { Verbs }
+import ./access
+import ./family { Family }
+import ./family_store
+
+const max_cases = 100
+
+pub fn add_routes(edit router: http.Router<Text>) {
+  router.with(http.Options { max_body: 2_000_000 }, whole_family => {
+    whole_family.change("POST /cases", add_case)
+  })
+
+  router.read("GET /cases", list_cases)
+  router.query("GET /cases/:id", show_case)
+  router.change("DELETE /cases/:id", delete_case)
+}
+
+data NewCase is Json { id: Int }
+
+fn add_case(client: SignedIn<Text>, edit tx: Tx, family: Family) -> Created<NewCase> {
+  cases = access.own_cases(client)
+  if row.required(tx.one<Int>("select count(*) from {cases}")) >= max_cases {
+    fail error.conflict("an account can't have more than {max_cases} cases", code: "too_many_cases")
+  }
+
+  id = row.required(
+    tx.execute_one<Int>("insert into {cases} (opened_at) values (now()) returning id")
+  )
+  family_store.add(edit tx, access.own_family(client, id), family)
+  Created(NewCase { id })
+}
+
+data CaseRow is Json, Row { id: Int, client_id: Int, opened_at: Moment }
+
+fn list_cases(user: MaybeStaff<Text>, paging: owned.Wanted<100>) -> db.Page<CaseRow> {
+  db.page<CaseRow>(access.seen_cases(user), "id", paging.page())
+}
+
+fn show_case(user: MaybeStaff<Text>, edit tx: Tx, id: Int) -> Family {
+  family_store.load(edit tx, access.seen_family(user, id))
+}
+
+fn delete_case(client: SignedIn<Text>, edit tx: Tx, id: Int) {
+  tx.must_change("delete from {access.own_cases(client)} where id = {id}")
+}

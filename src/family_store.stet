@@ -1,0 +1,85 @@
+// Keeps a family in its four tables. Only a family that can be screened is ever saved.
+import error
+import sql { Row }
+import time
+import server/db { Tx }
+import ./access { FamilyRows, OwnFamily }
+import ./dates { Span }
+import ./family { Event, Family, Parentage, Person, Record }
+import ./lines { Ancestry }
+import ./names { Handle, Name }
+
+data PersonRow is Row { handle: Handle, name: Name, born: Span, born_in: Handle }
+data ParentageRow is Row { child: Handle, parent: Handle, parentage: Parentage }
+data EventRow is Row { person: Handle, handle: Handle, event: Event }
+data RecordRow is Row { handle: Handle, record: Record }
+
+// Fails with 404 if there are no such rows, since every case has its applicant.
+pub fn load(edit tx: Tx, rows: FamilyRows) -> Family {
+  var family = Family { people: Map() }
+  for row in tx.all<PersonRow>("select * from {rows.people} order by handle") {
+    family.people[row.handle] = Person { name: row.name, born: row.born, born_in: row.born_in }
+  }
+
+  if family.people.is_empty() { fail error.not_found() }
+
+  for row in tx.all<ParentageRow>("select * from {rows.parentages} order by parent") {
+    family.people[row.child].parents[row.parent] = row.parentage
+  }
+
+  for row in tx.all<EventRow>("select * from {rows.events} order by handle") {
+    family.people[row.person].events[row.handle] = row.event
+  }
+
+  for row in tx.all<RecordRow>("select * from {rows.records} order by handle") {
+    family.records[row.handle] = row.record
+  }
+
+  family
+}
+
+// Saves a new case's family, or fails with 422.
+pub fn add(edit tx: Tx, rows: OwnFamily, family: Family) {
+  check(family)
+  insert(edit tx, rows, family)
+}
+
+fn check(family: Family) {
+  // It's the latest date anywhere, so that today is never in the future for a client abroad.
+  today = time.date(Clock.now() + 14h).day_number()
+  {
+    family.check(today)
+    _ = Ancestry(family)
+  } catch refusal {
+    reason = error.new(422, "{refusal.flaw.message}", code: "{refusal.flaw}")
+    fail error.with_field(reason, refusal.field)
+  }
+}
+
+fn insert(edit tx: Tx, rows: OwnFamily, family: Family) {
+  var people = List<PersonRow>(), parentages = List<ParentageRow>(), events = List<EventRow>()
+  for id, person in family.people {
+    people.push(PersonRow {
+      handle: id,
+      name: person.name,
+      born: person.born,
+      born_in: person.born_in,
+    })
+
+    parentages += person.parents.map((parent, parentage) => ParentageRow {
+      child: id,
+      parent,
+      parentage,
+    })
+
+    events += person.events.map((handle, event) => EventRow { person: id, handle, event })
+  }
+
+  _ = tx.insert_all(rows.people, people)
+  _ = tx.insert_all(rows.parentages, parentages)
+  _ = tx.insert_all(rows.events, events)
+  _ = tx.insert_all(rows.records, family.records.map((handle, record) => RecordRow {
+    handle,
+    record,
+  }))
+}
