@@ -160,6 +160,15 @@ pub data OwnFamily {
   records: sql.Writable<Records>,
 }
 
+pub fn OwnFamily.read_only(self) -> FamilyRows {
+  FamilyRows {
+    people: @people.read_only(),
+    parentages: @parentages.read_only(),
+    events: @events.read_only(),
+    records: @records.read_only(),
+  }
+}
+
 pub fn own_family(owner: SignedIn<Text>, case_id: Int) -> OwnFamily {
   cases = Cases.as_parents(owner.owner())
   OwnFamily {

@@ -8,8 +8,9 @@ import server/owned
 import server/row
 import server/verbs { Verbs }
 import ./access
-import ./family { Family }
+import ./family { Family, Person, Record }
 import ./family_store
+import ./names { Handle }
 
 const max_cases = 100
 
@@ -21,6 +22,10 @@ pub fn add_routes(edit router: http.Router<Text>) {
   router.read("GET /cases", list_cases)
   router.query("GET /cases/:id", show_case)
   router.change("DELETE /cases/:id", delete_case)
+  router.change("PUT /cases/:id/people/:handle", put_person)
+  router.change("DELETE /cases/:id/people/:handle", delete_person)
+  router.change("PUT /cases/:id/records/:handle", put_record)
+  router.change("DELETE /cases/:id/records/:handle", delete_record)
 }
 
 data NewCase is Json { id: Int }
@@ -50,4 +55,35 @@ fn show_case(user: MaybeStaff<Text>, edit tx: Tx, id: Int) -> Family {
 
 fn delete_case(client: SignedIn<Text>, edit tx: Tx, id: Int) {
   tx.must_change("delete from {access.own_cases(client)} where id = {id}")
+}
+
+// ## People and records
+
+fn put_person(client: SignedIn<Text>, edit tx: Tx, id: Int, handle: Handle, person: Person) {
+  family_store.change(
+    edit tx,
+    access.own_family(client, id),
+    family => family.people[handle] = person,
+  )
+}
+
+fn delete_person(client: SignedIn<Text>, edit tx: Tx, id: Int, handle: Handle) {
+  family_store.change(edit tx, access.own_family(client, id), family => {
+    if not family.people.has(handle) { fail error.not_found() }
+    family.remove_person(handle)
+  })
+}
+
+fn put_record(client: SignedIn<Text>, edit tx: Tx, id: Int, handle: Handle, record: Record) {
+  family_store.change(
+    edit tx,
+    access.own_family(client, id),
+    family => family.records[handle] = record,
+  )
+}
+
+fn delete_record(client: SignedIn<Text>, edit tx: Tx, id: Int, handle: Handle) {
+  family_store.change(edit tx, access.own_family(client, id), family => {
+    _ = error.found(family.records.swap_remove(handle))
+  })
 }

@@ -10,8 +10,11 @@ pub const applicant: Handle = "applicant"
 
 pub data Family is Json { people: People, records: Records = Map() }
 
-pub type People = Map<Handle, Person> where it.size <= 200, "can't have more than 200 people"
-pub type Records = Map<Handle, Record> where it.size <= 1000, "can't have more than 1000 records"
+pub type People = Map<Handle, Person>
+pub type Records = Map<Handle, Record>
+
+const max_people = 200
+const max_records = 1000
 
 pub data Person is Json {
   name: Name,
@@ -79,6 +82,22 @@ pub fn Family.date_of(self, fact: Fact) -> Span? {
   }
 }
 
+// The people and records that aren't just the same in the other family.
+pub fn Family.without(self, other: Family) -> Family {
+  var rest = copy self
+  rest.people.retain((id, person) => other.people.get(id) != person)
+  rest.records.retain((id, record) => other.records.get(id) != record)
+  rest
+}
+
+// Removes them as anyone's parent too, and the records that name them.
+pub fn Family.remove_person(edit self, id: Handle) {
+  @people.retain((other, _) => other != id)
+  for _, edit child in @people { child.parents.retain((parent, _) => parent != id) }
+
+  @records.retain((_, record) => record.proves.person != id and record.proves.parent != id)
+}
+
 // ## Families that are refused
 
 pub table Flaw         | message: Literal {
@@ -90,6 +109,8 @@ pub table Flaw         | message: Literal {
   before_birth         | "this can't have happened before the person was born"
   in_future            | "this date hasn't come yet"
   unknown_fact         | "this record is of something that isn't in the case"
+  too_many_people      | "a case can't have more than 200 people"
+  too_many_records     | "a case can't have more than 1000 records"
   too_many_lines       | "a case can't have more than 500 lines"
   too_many_generations | "a line can't go back more than 12 generations"
 }
@@ -99,6 +120,8 @@ pub data Refusal { flaw: Flaw, field: Text }
 
 // Fails with a Refusal. An uncertain date is only refused if none of its days is possible.
 pub fn Family.check(self, today: Day) {
+  if @people.size > max_people { fail Refusal { flaw: :too_many_people, field: "people" } }
+  if @records.size > max_records { fail Refusal { flaw: :too_many_records, field: "records" } }
   if not @people.has(applicant) { fail Refusal { flaw: :no_applicant, field: "people" } }
 
   for id, person in @people {

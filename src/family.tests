@@ -81,3 +81,19 @@ test is_recordable {
   event_of("dad", "oath-ca", :naturalization)   => false
   Fact { kind: :naturalization, person: "mom" } => false
 }
+
+test "a case has room for 200 people and 1000 records" {
+  var family = only_applicant("1990")
+  for n in 1..200 { family.people["cousin-{n}"] = family.people[applicant] }
+  for n in 0..1000 {
+    family.records["copy-{n}"] = Record { proves: birth_of(applicant), description: "A copy" }
+  }
+
+  expect family.verdict() == "ok"
+
+  family.records["extra"] = family.records["copy-0"]
+  expect family.verdict() == "too_many_records at records"
+
+  family.people["extra"] = family.people[applicant]
+  expect family.verdict() == "too_many_people at people"
+}

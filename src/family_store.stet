@@ -44,6 +44,18 @@ pub fn add(edit tx: Tx, rows: OwnFamily, family: Family) {
   insert(edit tx, rows, family)
 }
 
+// Edits a family, and writes the people and records that differ. It fails with 422 if the result
+// is refused. The whole family is read, so two changes that clash can't both commit.
+pub fn change(edit tx: Tx, rows: OwnFamily, apply: fn(edit Family) fails error.Error) {
+  before = load(edit tx, rows.read_only())
+  var after = copy before
+  apply(edit after)
+  check(after)
+
+  delete(edit tx, rows, before.without(after))
+  insert(edit tx, rows, after.without(before))
+}
+
 fn check(family: Family) {
   // It's the latest date anywhere, so that today is never in the future for a client abroad.
   today = time.date(Clock.now() + 14h).day_number()
@@ -82,4 +94,12 @@ fn insert(edit tx: Tx, rows: OwnFamily, family: Family) {
     handle,
     record,
   }))
+}
+
+fn delete(edit tx: Tx, rows: OwnFamily, family: Family) {
+  people = family.people.keys()
+  tx.execute("delete from {rows.people} where handle = any({people})")
+  tx.execute("delete from {rows.parentages} where child = any({people})")
+  tx.execute("delete from {rows.events} where person = any({people})")
+  tx.execute("delete from {rows.records} where handle = any({family.records.keys()})")
 }

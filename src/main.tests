@@ -1,11 +1,14 @@
 // These tests run the real server beside an empty database, on a simulated network and clock.
 import json
+import tasks
 import server/db { Schema }
 import server/scenarios { TestClient, anonymous, kill, start }
 import server/test_db
-import ./family { Family, Record, adoption_of, applicant }
+import ./family { Family, Person, Record, adoption_of, applicant }
 import ./law { Country, Rule }
-import ./samples { add_parent, generous, naturalize, only_applicant, sample_law, veldra }
+import ./samples {
+  add_parent, generous, link, naturalize, only_applicant, sample_law, span, veldra,
+}
 import ./serving { add_account, admin, open_case, server_keys }
 
 with scenarios
@@ -118,5 +121,72 @@ test "an account's cases stop at the quota" {
     for _ in 0..100 { expect ann.post("/cases", body).status() == 201 }
 
     expect ann.post("/cases", body).text_at("code") == "too_many_cases"
+  })
+}
+
+test "a case is built and corrected one person or record at a time" {
+  with_server(() => {
+    (ann, wanted) = (add_account("ann"), small_family())
+    path = open_case(ann, only_applicant("1990"))
+    for id in ["mom", "applicant"] {
+      expect ann.put("{path}/people/{id}", json.encode(wanted.people[id])).status() == 204
+    }
+
+    expect ann.put("{path}/records/decree", json.encode(wanted.records["decree"])).status() == 204
+    expect read_case(ann, path) == wanted
+
+    // Replacing a person keeps their children and their records.
+    var corrected = copy wanted
+    corrected.people["mom"].born = span("1959-09-09")
+    naturalize(edit corrected, "mom", "us", "1986")
+    expect ann.put("{path}/people/mom", json.encode(corrected.people["mom"])).status() == 204
+    expect read_case(ann, path) == corrected
+
+    expect ann.delete("{path}/records/decree").status() == 204
+    expect ann.delete("{path}/records/decree").status() == 404
+    expect read_case(ann, path).records.is_empty()
+  })
+}
+
+test "deleting a person takes their links and records along" {
+  with_server(() => {
+    ann = add_account("ann")
+    path = open_case(ann, small_family())
+    expect ann.delete("{path}/people/mom").status() == 204
+    expect ann.delete("{path}/people/mom").status() == 404
+    expect read_case(ann, path) == only_applicant("1990-05-01")
+  })
+}
+
+test "a change that's refused leaves the case as it was" {
+  with_server(() => {
+    ann = add_account("ann")
+    path = open_case(ann, small_family())
+    orphan = json.encode(only_applicant("1990").people[applicant])
+    expect ann.put("{path}/people/applicant", orphan).text_at("field") == "records.decree"
+    expect ann.delete("{path}/people/applicant").text_at("code") == "no_applicant"
+    expect admin().put("{path}/people/aunt", orphan).status() == 404
+    expect read_case(ann, path) == small_family()
+  })
+}
+
+test "two changes at once can't make a cycle between them" {
+  with_server(() => {
+    ann = add_account("ann")
+    var family = only_applicant("1990")
+    for id in ["a", "b"] {
+      family.people[id] = Person { name: id, born: span("1900/1950"), born_in: "us" }
+    }
+
+    path = open_case(ann, family)
+    link(edit family, "a", :father, "b")
+    link(edit family, "b", :father, "a")
+    ids: List<Text> = ["a", "b"]
+    statuses = tasks.map_index(
+      2,
+      at => ann.put("{path}/people/{ids[at]}", json.encode(family.people[ids[at]])).status(),
+    )
+    expect statuses.sorted() == [204, 422]
+    expect test_db.rows("select child from parentage").size == 1
   })
 }
