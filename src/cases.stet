@@ -8,9 +8,12 @@ import server/owned
 import server/row
 import server/verbs { Verbs }
 import ./access
+import ./countries
 import ./family { Family, Person, Record }
 import ./family_store
+import ./lines { Ancestry }
 import ./names { Handle }
+import ./screening
 
 const max_cases = 100
 
@@ -26,6 +29,7 @@ pub fn add_routes(edit router: http.Router<Text>) {
   router.change("DELETE /cases/:id/people/:handle", delete_person)
   router.change("PUT /cases/:id/records/:handle", put_record)
   router.change("DELETE /cases/:id/records/:handle", delete_record)
+  router.read("GET /cases/:id/screenings/:country", screen_case)
 }
 
 data NewCase is Json { id: Int }
@@ -55,6 +59,27 @@ fn show_case(user: MaybeStaff<Text>, edit tx: Tx, id: Int) -> Family {
 
 fn delete_case(client: SignedIn<Text>, edit tx: Tx, id: Int) {
   tx.must_change("delete from {access.own_cases(client)} where id = {id}")
+}
+
+// A report isn't stored, so it always reflects the present facts and rules. A large one takes a
+// while, so it's worked out after the database's connection has been given back.
+fn screen_case(
+  user: MaybeStaff<Text>,
+  request: http.Request,
+  id: Int,
+  country: Handle,
+) -> http.Response {
+  (family, law) = db.snapshot(tx => {
+    (
+      family_store.load(edit tx, access.seen_family(user, id)),
+      error.found(countries.find(edit tx, country)),
+    )
+  })
+
+  http.json(200, request.compute(() => {
+    ancestry = Ancestry(family) catch _ { panic("a family is only saved if it can be screened") }
+    json.encode(screening.screen(ancestry, family.records, law))
+  }))
 }
 
 // ## People and records

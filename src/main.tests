@@ -4,7 +4,7 @@ import tasks
 import server/db { Schema }
 import server/scenarios { TestClient, anonymous, kill, start }
 import server/test_db
-import ./family { Family, Person, Record, adoption_of, applicant }
+import ./family { Fact, Family, Person, Record, adoption_of, applicant }
 import ./law { Country, Rule }
 import ./samples {
   add_parent, generous, link, naturalize, only_applicant, sample_law, span, veldra,
@@ -188,5 +188,57 @@ test "two changes at once can't make a cycle between them" {
     )
     expect statuses.sorted() == [204, 422]
     expect test_db.rows("select child from parentage").size == 1
+  })
+}
+
+// Her grandfather naturalized in the year of her father's birth.
+fn arvenian_family() -> Family {
+  var family = only_applicant("1962-04-12")
+  add_parent(edit family, applicant, :father, "dad", "1931-06-02")
+  add_parent(edit family, "dad", :father, "grandpa", "1899", "arvenia")
+  naturalize(edit family, "grandpa", "us", "1931")
+  family
+}
+
+test "confirming a date and adding records turns a doubt into a documented route" {
+  with_server(() => {
+    ann = add_account("ann")
+    var family = arvenian_family()
+    path = open_case(ann, family)
+    doubt = ann.get("{path}/screenings/arvenia")
+    expect doubt.text_at("outcome") == "undetermined"
+    expect doubt.text_at("undetermined.0.steps.1.dates_to_confirm.0.event") == "oath-us"
+
+    naturalize(edit family, "grandpa", "us", "1931-11")
+    expect ann.put("{path}/people/grandpa", json.encode(family.people["grandpa"])).status() == 204
+    report = ann.get("{path}/screenings/arvenia")
+    expect report.text_at("outcome") == "holds" and report.int_at("documents_needed.size") == 4
+
+    for at in 0..4 {
+      proves = json.decode<Fact>(report.json_at("documents_needed.{at}"))
+      record = json.encode(Record { proves, description: "A certified copy" })
+      expect ann.put("{path}/records/copy-{at}", record).status() == 204
+    }
+
+    documented = admin().get("{path}/screenings/arvenia")
+    expect documented.text_at("outcome") == "holds"
+    expect documented.int_at("documents_needed.size") == 0
+  })
+}
+
+test "a screening follows the adviser's latest rules" {
+  with_server(() => {
+    ann = add_account("ann")
+    path = "{open_case(ann, arvenian_family())}/screenings"
+    expect ann.get("{path}/veldra").status() == 404
+    expect ann.get("{path}/kestria").text_at("broken.0.breaks_at.obstacles.0.reason")
+      == "no_tie_to_country"
+
+    rules: List<Rule> = [Rule { ..generous("near"), max_generations_abroad: 1 }]
+    expect admin().put("/countries/arvenia", rule_set(rules)).status() == 204
+    expect ann.get("{path}/arvenia").json_at("broken.0.breaks_at")
+      == `{"kind":"descent","person":"applicant","parent":"dad","date":"1962-04-12","rules":["near"],`
+        + `"verdict":"breaks","obstacles":[{"reason":"generation_limit","is_certain":true}],`
+        + `"dates_to_confirm":[]}`
   })
 }
