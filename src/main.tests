@@ -9,7 +9,7 @@ import ./law { Country, Rule }
 import ./samples {
   add_parent, generous, link, naturalize, only_applicant, sample_law, span, veldra,
 }
-import ./serving { add_account, admin, open_case, server_keys }
+import ./serving { add_account, admin, open_case, server_keys, with_token }
 
 with scenarios
 with Keys, KeyChecks = server_keys()
@@ -22,6 +22,16 @@ test "only an adviser adds accounts" {
     expect anonymous().post("/accounts", body).status() == 401
     expect add_account("ann").post("/accounts", body).status() == 403
     expect add_account("ida", "adviser").post("/accounts", body).status() == 201
+  })
+}
+
+test "a new token takes the place of the old one" {
+  with_server(() => {
+    ann = add_account("ann")
+    id = admin().get("/accounts").int_at("items.1.id")
+    renewed = with_token("ann", admin().post("/accounts/{id}/token", "").text_at("token"))
+    expect ann.get("/cases").status() == 401 and renewed.get("/cases").status() == 200
+    expect admin().post("/accounts/1/token", "").status() == 404
   })
 }
 
