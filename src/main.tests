@@ -1,11 +1,13 @@
 // These tests run the real server beside an empty database, on a simulated network and clock.
 import json
 import tasks
+import server/access_test { Customer }
 import server/db { Schema }
 import server/scenarios { TestClient, anonymous, kill, start }
 import server/test_db
-import ./family { Fact, Family, Person, Record, adoption_of, applicant }
+import ./family { Event, Fact, Family, Person, Record, adoption_of, applicant, event_of }
 import ./law { Country, Rule }
+import ./names { Handle }
 import ./samples {
   add_parent, generous, link, naturalize, only_applicant, sample_law, span, veldra,
 }
@@ -251,4 +253,59 @@ test "a screening follows the adviser's latest rules" {
         + `"verdict":"breaks","obstacles":[{"reason":"generation_limit","is_certain":true}],`
         + `"dates_to_confirm":[]}`
   })
+}
+
+test "whatever fails, a case that's sent again is opened once, and whole" {
+  with_server(() => {
+    ann = add_account("ann").with_header("idempotency-key", "first-case")
+    body = json.encode(small_family())
+    simulate(() => { _ = ann.post("/cases", body) })
+
+    expect read_case(ann, "/cases/{ann.post("/cases", body).int_at("id")}") == small_family()
+    expect ann.get("/cases").int_at("items.size") == 1
+  })
+}
+
+test "each route keeps clients apart, and keeps them from the advisers' work" {
+  set_time_limit(5m)
+  access_test.run(with_server, set_up_customer, [:shared("/countries/*")])
+}
+
+fn set_up_customer(name: Str) -> Customer {
+  client = add_account(name)
+  father: Handle = "father-of-{name}"
+  var family = small_family()
+  add_parent(edit family, applicant, :father, father, "1950", "kestria")
+  naturalize(edit family, applicant, "ca", "2015")
+  family.people[applicant].name = name
+  family.people[applicant].events["quit"] = Event {
+    kind: :renunciation,
+    country: "us",
+    date: span("2016"),
+  }
+
+  for id, event in family.people[applicant].events {
+    proves = event_of(applicant, id, event.kind)
+    family.records[id] = Record { proves, description: "A certificate for {name}" }
+  }
+
+  path = open_case(client, family)
+  for id in ["applicant", "twin", "triplet"] {
+    expect client.put("{path}/people/{id}", json.encode(family.people[applicant])).status() == 204
+  }
+
+  expect client.delete("{path}/people/triplet").status() == 204
+  for id, record in family.records {
+    expect client.put("{path}/records/{id}", json.encode(record)).status() == 204
+  }
+
+  expect client.get("{path}/screenings/kestria").contains(father)
+  expect admin().put("/countries/veldra", rule_set(sample_law())).status() == 204
+
+  Customer {
+    people: [client],
+    staff: [admin()],
+    staff_only: ["/accounts/*"],
+    refused: [(client, "PUT DELETE /countries/*")],
+  }
 }

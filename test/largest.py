@@ -1,0 +1,126 @@
+#!/usr/bin/env python3
+"""Sends the built server the largest rule set and case that it allows, through every route."""
+import json
+import os
+import subprocess
+import time
+import urllib.error
+import urllib.request
+
+ADMIN = "the admin's token for this script"
+ANY_DAY = "0001-01-02/2020-12-30"  # It spans every rule, so no step can be decided.
+LONG_NAME = "\N{MATHEMATICAL FRAKTUR CAPITAL A}" * 200
+
+
+def handle(text):
+    return text.ljust(40, "x")
+
+
+COUNTRY = handle("country")
+
+
+def call(token, method, path, status, body=None):
+    data = None if body is None else json.dumps(body, ensure_ascii=False).encode()
+    headers = {"authorization": f"Bearer {token}", "content-type": "application/json"}
+    request = urllib.request.Request(os.environ["URL"] + path, data, headers, method=method)
+    started = time.monotonic()
+    try:
+        reply = urllib.request.urlopen(request, timeout=60)
+    except urllib.error.HTTPError as refusal:
+        reply = refusal
+    text = reply.read()
+    print(f"{method} {path[:30]}: {len(text)} bytes in {time.monotonic() - started:.2f} s")
+    assert reply.status == status, (method, path, reply.status, text[:300])
+    return json.loads(text) if text else None
+
+
+def largest_rules():
+    rules = []
+    for at in range(30):
+        is_strict = at % 2 == 0
+        rules.append({
+            "name": handle(f"rule-{at}-"),
+            "starts_on": f"{1900 + at}-06-15" if at else None,
+            "birthright": not is_strict,
+            "passes_through": [] if is_strict else ["mother", "father"],
+            "adopted_before_age": None if is_strict else 18,
+            "lost_by": ["renunciation"] if is_strict else [],
+        })
+    return {"name": LONG_NAME, "rules": rules}
+
+
+def largest_person(parents):
+    event = {"kind": "renunciation", "country": COUNTRY, "date": ANY_DAY}
+    return {
+        "name": LONG_NAME,
+        "born": ANY_DAY,
+        "born_in": COUNTRY,
+        "parents": {parent: {"role": "mother", "adopted": ANY_DAY} for parent in parents},
+        "events": {handle(f"event-{at}-"): dict(event) for at in range(10)},
+    }
+
+
+def largest_family():
+    """It has exactly 500 lines, and most of them go back all 12 generations."""
+    generations = [["applicant"]]
+    for at, size in enumerate([1] * 8 + [2, 6, 6, 6]):
+        generations.append([handle(f"person-{at}-{n}-") for n in range(size)])
+
+    people = {}
+    for children, parents in zip(generations, generations[1:] + [[]]):
+        people.update({child: largest_person(parents) for child in children})
+    for child in generations[11][:3]:
+        people[child]["parents"].popitem()
+    for [child] in generations[:9]:
+        people[child]["events"][handle("event-0-")]["kind"] = "naturalization"
+    while len(people) < 200:
+        people[handle(f"cousin-{len(people)}-")] = largest_person(list(people)[-6:])
+
+    record = {"proves": {"kind": "birth", "person": generations[1][0]}, "description": LONG_NAME}
+    return {"people": people, "records": {handle(f"record-{at}-"): record for at in range(1000)}}
+
+
+def wait_until_up():
+    for _ in range(300):
+        try:
+            return urllib.request.urlopen(os.environ["URL"] + "/healthz", timeout=5)
+        except OSError:
+            time.sleep(0.1)
+    raise SystemExit("the server didn't start")
+
+
+def run():
+    client = call(ADMIN, "POST", "/accounts", 201, {"name": LONG_NAME, "role": "client"})["token"]
+    call(ADMIN, "PUT", f"/countries/{COUNTRY}", 204, largest_rules())
+    assert len(call(client, "GET", f"/countries/{COUNTRY}", 200)["rules"]) == 30
+
+    family = largest_family()
+    case = f"/cases/{call(client, 'POST', '/cases', 201, family)['id']}"
+    assert call(client, "GET", case, 200) == family
+
+    report = call(client, "GET", f"{case}/screenings/{COUNTRY}", 200)
+    assert len(report["undetermined"]) == 500 and report["promising"] == report["broken"] == []
+    assert max(len(route["line"]) for route in report["undetermined"]) == 13
+
+    applicant = family["people"]["applicant"]
+    applicant["name"] = "Ann"
+    call(client, "PUT", f"{case}/people/applicant", 204, applicant)
+    applicant["events"][handle("event-1-")]["kind"] = "naturalization"
+    assert call(client, "PUT", f"{case}/people/applicant", 422, applicant)["code"] == "too_many_lines"
+
+    name, record = family["records"].popitem()
+    assert call(client, "PUT", f"{case}/records/extra", 422, record)["code"] == "too_many_records"
+    call(client, "DELETE", f"{case}/records/{name}", 204)
+    call(client, "PUT", f"{case}/records/extra", 204, record)
+    call(client, "DELETE", f"{case}/people/{record['proves']['person']}", 204)
+    call(client, "DELETE", case, 204)
+    call(ADMIN, "DELETE", f"/countries/{COUNTRY}", 204)
+
+
+server = subprocess.Popen([os.environ["PROGRAM"]], env={**os.environ, "ADMIN_TOKEN": ADMIN})
+try:
+    wait_until_up()
+    run()
+finally:
+    server.terminate()
+    server.wait()
