@@ -20,3 +20,27 @@
 4. A broken line shows where it breaks, and why.
 5. I'm told of every document that a live line still lacks. A missing document never breaks a line.
 6. No other client sees or changes my family, and only an adviser changes the rules.
+
+## Other rules
+- A line starts with a birth or a naturalization in the country. Nobody is presumed to be a citizen
+  without one, so a rule set whose first rule has no `birthright` helps only the naturalized.
+- A branch with neither is reported once, from its furthest known ancestor, as broken.
+- The applicant's own birth or naturalization starts a line too, and their own loss breaks one.
+- Each uncertain date may be any day of its range, whatever the others are. So a line can be
+  undetermined because of an impossible order, such as an oath before a birth, if the ranges overlap.
+- An event counts from the start of its day, so it affects a child born on that day. A naturalization
+  in the country outranks a loss on the same day.
+- Naturalizing in any other country is a foreign naturalization. Only renouncing this country counts.
+- Generations abroad are counted along each line, from its start or its latest birth in the country.
+- An adoption that counts makes the child a citizen from birth. It doesn't cut off a birth parent.
+- Someone born on February 29 turns older on March 1 in a common year.
+- A line rests on each birth and adoption along it, the naturalization that starts it, and each event
+  of its people that some rule of the country treats as a loss.
+- A record is the client's word that they hold a document. Nothing is uploaded or verified, and a
+  record stays when its date is corrected. A change that removes its event or adoption is refused.
+- Routes that lack the fewest documents come first, and then those from the nearer ancestor.
+- A family is refused if someone is their own ancestor, has two birth mothers or fathers, or has a
+  date that's certainly in the future, before their birth or not after their parent's birth.
+- The limits are 30 rules for a country, 100 cases for an account, and 6 parents and 10 events for a
+  person. A case has up to 200 people, 1000 records, 12 generations above the applicant and 500
+  lines, counting each way up to an ancestor once, and once more for each of their naturalizations.

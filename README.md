@@ -1,3 +1,102 @@
 # Citizenship by Descent Screener
+An HTTP service, on Postgres, that tests each line of a client's ancestry against a country's dated
+rules. It reports the routes that hold, those that hang on an uncertain date, where each of the
+others breaks, and the documents still needed. NOTES.md has the open questions and the finer rules.
 
-An HTTP service on Postgres that tests each line of a client's ancestry against dated rules.
+## Running it
+Build it with `stet build`, and then:
+```sh
+export ADMIN_TOKEN=choose-a-long-random-secret
+kit/bin/with-database tmp/main
+```
+That listens on 127.0.0.1:8080 (`HOST`, `PORT`), beside a development database. In production, run
+the program itself, with `DATABASE_URL` set, and `HOSTS` listing the names that it answers to.
+`ADMIN_TOKEN` signs in the first adviser. Three fictional countries are there from the start:
+`arvenia`, `kestria` and `tolmark`.
+
+In another shell, with the same `ADMIN_TOKEN`:
+```sh
+api() { curl -s "localhost:8080$2" -X "$1" -H "authorization: Bearer $token" \
+  -H 'content-type: application/json' ${3:+-d "$3"}; }
+
+token=$ADMIN_TOKEN
+api PUT /countries/veldra '{"name": "Veldra", "rules": [
+  {"name": "old-code", "birthright": true, "passes_through": ["father"],
+   "lost_by": ["foreign_naturalization"]},
+  {"name": "equal-act", "starts_on": "1948-01-01", "birthright": true,
+   "passes_through": ["mother", "father"], "adopted_before_age": 18,
+   "max_generations_abroad": 3, "lost_by": ["renunciation"]}]}'
+token=$(api POST /accounts '{"name": "Ann", "role": "client"}' | sed 's/.*"token":"\([^"]*\)".*/\1/')
+
+api POST /cases '{"people": {
+  "applicant": {"name": "Ann", "born": "1962-04-12", "born_in": "us",
+    "parents": {"dad": {"role": "father"}}},
+  "dad": {"name": "Leo", "born": "1931-06-02", "born_in": "us",
+    "parents": {"grandpa": {"role": "father"}, "grandma": {"role": "mother"}}},
+  "grandma": {"name": "Ida", "born": "1903/1905", "born_in": "veldra"},
+  "grandpa": {"name": "Otto", "born": "1899", "born_in": "veldra",
+    "events": {"oath": {"kind": "naturalization", "country": "us", "date": "1931"}}}}}'
+api PUT /cases/1/records/ann '{"proves": {"kind": "birth", "person": "applicant"},
+  "description": "Long-form birth certificate"}'
+api GET /cases/1/screenings/veldra
+```
+Ida's line breaks at Leo, who was born when only fathers passed the citizenship on. Otto's is
+undetermined until Ann learns whether his oath came after Leo's birth.
+
+## API
+| Route | Who | What |
+|-|-|-|
+| `POST /accounts`, `GET /accounts` | Adviser | Adds a `client` or an `adviser`, and shows its token once; lists them |
+| `POST /accounts/:id/token` | Adviser | Replaces a token |
+| `GET /countries`, `GET /countries/:code` | Signed in | Lists the countries; shows one's rules |
+| `PUT`, `DELETE /countries/:code` | Adviser | Enters or replaces all of its rules; removes it |
+| `POST /cases` | Signed in | Opens a case, from `people` and any `records` |
+| `GET /cases`, `GET /cases/:id` | Owner, adviser | Lists the cases; shows one |
+| `DELETE /cases/:id` | Owner | Removes it |
+| `PUT`, `DELETE /cases/:id/people/:handle` | Owner | Replaces one person, with their parents and events; removes them, with their links and records |
+| `PUT`, `DELETE /cases/:id/records/:handle` | Owner | Replaces or removes one record |
+| `GET /cases/:id/screenings/:country` | Owner, adviser | The report, from the present facts and rules |
+
+A list has `items`, and a `next` to pass as `?after=`. Opening a case can be retried safely with an
+`idempotency-key` header. A family that can't be true gets 422, with a `code` and the `field`.
+
+- **A handle** names a country, a rule, a person, an event or a record, in up to 40 of `a-z`, `0-9`
+  and `-`. The person called `applicant` is the one who's screened.
+- **A date** in a case is `1921-03-04`, `1921-03`, `1921` or a range such as `1919/1923-06`.
+- **A rule** is in force from `starts_on` until the next one starts, and the first has no start.
+  `birthright` says whether a birth in the country is enough. Without `adopted_before_age`, nothing
+  passes by adoption, and without `max_generations_abroad`, there's no limit.
+- **A parent** has a `role`, and an `adopted` date if they're adoptive. **An event** is a
+  `naturalization` or a `renunciation`.
+- **A record** `proves` a fact, which has a `kind` and a `person`. An `adoption` also names the
+  `parent`, and a `naturalization` or a `renunciation` names the `event`.
+- **A report** has an `outcome` (`holds`, `undetermined` or `broken`), its routes under `promising`,
+  `undetermined` and `broken`, and the facts that lack a record, under `documents_needed`.
+- **A route** has its `line` of people, its `steps`, its own `documents_needed` and, if it's broken,
+  the step that it `breaks_at`. A step has the `rules` in force, a `verdict`, `dates_to_confirm` and
+  `obstacles`, each with a `reason` and whether it `is_certain`. The reasons are `no_tie_to_country`,
+  `no_birthright`, `parent_cannot_pass`, `parent_not_yet_citizen`, `generation_limit`,
+  `adoption_not_recognized`, `adopted_too_late`, `lost_by_foreign_naturalization` and
+  `lost_by_renunciation`.
+
+## What's proved, and what's tested
+Proved, for all rules and dates:
+- A step is judged by the rule in force on the child's birth date and the parent's status on that
+  day. It passes exactly when it would on every combination of its possible dates, and breaks
+  exactly when it would on none. So a step with exact dates is never undetermined, and a loss after
+  the birth never spoils one that passes.
+- Every birth or naturalization in the country, of every ancestor, starts a line for each way down
+  to the applicant.
+- A line holds exactly when all of its steps pass, and a broken one shows its first break. The
+  report holds exactly when some line does, and is broken only when all are.
+- Of the documents that a line rests on, it asks for just those that aren't on record, unless it's
+  broken. The report asks for all that its lines do.
+
+Only tested:
+- Reading a step's facts out of the family (which events are losses, and how many generations were
+  born abroad), working out an age, putting the verdicts in the report, and the dates to confirm.
+  Random families are compared with a model that tries every date.
+- The reasons given for a verdict, which documents a line rests on and which are on record, reading
+  dates, and which families are refused.
+- Storage, retries, changes made at the same time, that clients are kept apart, and that only
+  advisers change the rules. test/largest.py sends the largest rule set and case that are allowed.
