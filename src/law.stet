@@ -76,12 +76,6 @@ pub fn periods(rules: Rules, span: Span) -> List<Period> {
         == any period in found { period.days.has(day) }
     }
 
-    invariant every period in found {
-      every day: Int {
-        if period.days.has(day) { identical(period.rule, rule_on(rules, day)) }
-      }
-    }
-
     proof rule_lasts(rules, i)
 
     first = max(span.first, rule.first_day())

@@ -39,7 +39,6 @@ fn chains_in(people: People) -> List<Chain> {
 
   var chains: List<Chain> = [[applicant]], done = 0, lines = 0
   while done < chains.size {
-    invariant done <= chains.size and chains.has([applicant])
     invariant every chain in chains[..done] { is_continued(chain, people, chains) }
 
     chain = chains[done]

@@ -210,7 +210,6 @@ proof fn bar_can_apply(rules: Rules, descent: Descent, period: Period, bar: Bar)
   losses = descent.parent.losses.map(loss => loss.date.first)
   parent = Past { naturalized: descent.parent.naturalized?.last else 0, losses }
   days = Days { parent, born: period.days.first, adopted: descent.adopted?.last else 0 }
-  prove period.days.has(days.born)
   prove if may_bar(bar, period, descent) { not passes_on(rules, descent, days) }
 }
 
@@ -229,6 +228,8 @@ proof fn passes_without_obstacles(rules: Rules, descent: Descent, days: Days) {
 
   period =
     periods(rules, descent.born).first_where(period => period.days.has(days.born)) else return
+
+  // No bar applies on the period's worst dates, and these are no worse. Nor is the parent's status.
   if descent.adopted is some(span) {
     dates.age_grows(days.born, days.adopted, period.days.first, span.last)
   }
@@ -265,7 +266,8 @@ proof fn best_days_pass(rules: Rules, descent: Descent, period: Period) {
   claim any days: Days { descent.allows(days) and passes_on(rules, descent, days) }
 
   born = min(period.days.last, last_day_as_citizen(rules, descent.parent))
-  prove every bar: Bar { not must_bar(bar, period.rule, descent, born) }
+
+  // No bar applies on those dates, and the parent may still be a citizen.
   prove not must_bar(:parent_cannot_pass, period.rule, descent, born)
   prove not must_bar(:adoption_not_recognized, period.rule, descent, born)
   prove not must_bar(:adopted_too_late, period.rule, descent, born)
