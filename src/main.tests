@@ -294,6 +294,11 @@ fn set_up_customer(name: Str) -> Customer {
     expect client.put("{path}/people/{id}", json.encode(family.people[applicant])).status() == 204
   }
 
+  var half_sister = copy family.people[applicant]
+  half_sister.parents.retain((id, _) => id == father)
+  half_sister.events.retain((id, _) => id == "quit")
+  expect client.put("{path}/people/half-sister", json.encode(half_sister)).status() == 204
+
   expect client.delete("{path}/people/triplet").status() == 204
   for id, record in family.records {
     expect client.put("{path}/records/{id}", json.encode(record)).status() == 204
