@@ -30,6 +30,8 @@
   undetermined because of an impossible order, such as an oath before a birth, if the ranges overlap.
 - An event counts from the start of its day, so it affects a child born on that day. A naturalization
   in the country outranks a loss on the same day.
+- A loss with an uncertain date is shown with the first rule under which it could have ended the
+  citizenship.
 - Naturalizing in any other country is a foreign naturalization. Only renouncing this country counts.
 - Generations abroad are counted along each line, from its start or its latest birth in the country.
 - An adoption that counts makes the child a citizen from birth. It doesn't cut off a birth parent.

@@ -1,18 +1,27 @@
 // Compares the screening of random families with a slow model, which tries every combination of
 // their uncertain dates. The model shares no function with the code.
+import json
 import random { Rng }
 import time { Date }
 import ./dates { Day, Span }
-import ./family { Event, EventKind, Fact, Family, Parentage, Person }
+import ./family { Event, EventKind, Fact, Family, Parentage, Person, Record }
 import ./law { Country, LossCause, ParentRole, Rule }
 import ./lines { Ancestry }
 import ./names { Handle }
 import ./screening { Report, Route }
+import ./transmission { Explanation, Step }
 
 // ## The model, for a family whose dates are all exact
 
 // One way in which a person may have got the citizenship.
-data Claim { line: Text, holds: Bool, naturalized: Day?, generations_abroad: Int }
+data Claim {
+  line: List<Handle>,
+  steps: List<Step>,
+  rests_on: List<Fact>,
+  has_tie: Bool = true,
+  naturalized: Day? = none,
+  generations_abroad: Int = 0,
+}
 
 fn law_on(rules: [Rule], day: Day) -> Rule {
   var found = rules[0]
@@ -23,49 +32,97 @@ fn law_on(rules: [Rule], day: Day) -> Rule {
   found
 }
 
+fn applicant_claims(family: Family, rules: [Rule]) -> List<Claim> {
+  claims_of("applicant", family, rules).map(held => {
+    step = Step { kind: :retention, person: "applicant", verdict: :passes }
+    obstacles = why_not_citizen(family.people["applicant"], held, dates.last_day, rules)
+    Claim { ..held, steps: held.steps + [stopped_by(step, obstacles)] }
+  })
+}
+
 fn claims_of(id: Handle, family: Family, rules: [Rule]) -> List<Claim> {
   person = family.people[id]
-  (born, is_native) = (person.born.first, person.born_in == "veldra")
-  rule = law_on(rules, born)
+  var claims = own_claims(id, person, rules)
+  has_tie = claims.any(own => own.has_tie)
+  for parent, _ in person.parents {
+    for held in claims_of(parent, family, rules) {
+      if held.has_tie or not has_tie { claims.push(inherited(held, parent, id, family, rules)) }
+    }
+  }
 
+  for edit held in claims {
+    held.rests_on.push(Fact { kind: :birth, person: id })
+    for name, event in person.events {
+      if rules.any(rule => is_loss(event, rule)) { held.rests_on.push(fact_of(id, name, event)) }
+    }
+  }
+
+  claims
+}
+
+fn own_claims(id: Handle, person: Person, rules: [Rule]) -> List<Claim> {
+  birth = Step { kind: :birth, person: id, date: person.born, verdict: :passes }
   var claims = List<Claim>()
-  if is_native {
-    claims.push(Claim {
-      line: "birth {id}",
-      holds: rule.birthright,
-      naturalized: none,
-      generations_abroad: 0,
-    })
+  if person.born_in == "veldra" {
+    rule = law_on(rules, person.born.first)
+    step =
+      stopped_by(Step { ..birth, rules: [rule.name] }, unless(rule.birthright, "no_birthright"))
+    claims.push(Claim { line: [id], steps: [step], rests_on: [] })
   }
 
   for name, event in person.events {
     if event.kind == :naturalization and event.country == "veldra" {
       claims.push(Claim {
-        line: "{name} {id}",
-        holds: true,
+        line: [id],
+        steps: [Step { ..birth, kind: :naturalization, event: name, date: event.date }],
+        rests_on: [fact_of(id, name, event)],
         naturalized: event.date.first,
-        generations_abroad: 0,
       })
     }
   }
 
-  for parent, parentage in person.parents {
-    for inherited in claims_of(parent, family, rules) {
-      generations_abroad = if is_native { 0 } else { inherited.generations_abroad + 1 }
-      holds = is_citizen(family.people[parent], inherited, born, rules)
-        and rule.passes_through.has(parentage.role)
-        and generations_abroad <= (rule.max_generations_abroad else generations_abroad)
-        and (parentage.adopted is not some(date) or was_young_enough(born, date.first, rule))
-      claims.push(Claim {
-        line: "{inherited.line} {id}",
-        holds,
-        naturalized: none,
-        generations_abroad,
-      })
-    }
+  if claims.is_empty() and person.parents.is_empty() {
+    step = stopped_by(birth, unless(false, "no_tie_to_country"))
+    claims.push(Claim { line: [id], steps: [step], rests_on: [], has_tie: false })
   }
 
   claims
+}
+
+fn inherited(held: Claim, parent: Handle, id: Handle, family: Family, rules: [Rule]) -> Claim {
+  child = family.people[id]
+  (born, parentage) = (child.born.first, child.parents[parent])
+  rule = law_on(rules, born)
+  abroad = if child.born_in == "veldra" { 0 } else { held.generations_abroad + 1 }
+
+  var rests_on = copy held.rests_on
+  var obstacles = why_not_citizen(family.people[parent], held, born, rules)
+    + unless(rule.passes_through.has(parentage.role), "parent_cannot_pass")
+    + unless(abroad <= (rule.max_generations_abroad else abroad), "generation_limit")
+  if parentage.adopted is some(date) {
+    rests_on.push(Fact { kind: :adoption, person: id, parent })
+    obstacles += unless(
+      was_young_enough(born, date.first, rule),
+      if rule.adopted_before_age is none { "adoption_not_recognized" } else { "adopted_too_late" },
+    )
+  }
+
+  step = Step {
+    kind: :descent,
+    person: id,
+    parent,
+    date: child.born,
+    rules: [rule.name],
+    verdict: :passes,
+  }
+
+  Claim {
+    line: held.line + [id],
+    steps: held.steps + [stopped_by(step, obstacles)],
+    rests_on,
+    has_tie: held.has_tie,
+    generations_abroad: abroad,
+  }
 }
 
 fn was_young_enough(born: Day, adopted: Day, rule: Rule) -> Bool {
@@ -74,21 +131,48 @@ fn was_young_enough(born: Day, adopted: Day, rule: Rule) -> Bool {
   (Int(date.year), date.month, date.day) < (birth.year + limit, birth.month, birth.day)
 }
 
-fn is_citizen(person: Person, held: Claim, day: Day, rules: [Rule]) -> Bool {
-  if not held.holds or (held.naturalized is some(since) and day < since) { return false }
-
-  for _, event in person.events {
+fn why_not_citizen(person: Person, held: Claim, day: Day, rules: [Rule]) -> List<Explanation> {
+  var found = unless((held.naturalized else day) <= day, "parent_not_yet_citizen")
+  for name, event in person.events {
     on = event.date.first
     if on > day or (held.naturalized is some(since) and on <= since) { continue }
-    lost_by = law_on(rules, on).lost_by
-    if event.kind == :renunciation {
-      if event.country == "veldra" and lost_by.has(:renunciation) { return false }
-    } else if event.country != "veldra" and lost_by.has(:foreign_naturalization) {
-      return false
+    rule = law_on(rules, on)
+    if not is_loss(event, rule) { continue }
+    reason: Text = match event.kind {
+      :renunciation => "lost_by_renunciation"
+      :naturalization => "lost_by_foreign_naturalization"
     }
+
+    found.push(Explanation {
+      reason,
+      is_certain: true,
+      event: name,
+      date: event.date,
+      rule: rule.name,
+    })
   }
 
-  true
+  found
+}
+
+fn is_loss(event: Event, rule: Rule) -> Bool {
+  match event.kind {
+    :renunciation => event.country == "veldra" and rule.lost_by.has(:renunciation)
+    :naturalization => event.country != "veldra" and rule.lost_by.has(:foreign_naturalization)
+  }
+}
+
+fn unless(is_met: Bool, reason: Str) -> List<Explanation> {
+  if is_met { [] } else { [Explanation { reason, is_certain: true }] }
+}
+
+fn stopped_by(step: Step, obstacles: [Explanation]) -> Step {
+  Step { ..step, obstacles, verdict: if obstacles.is_empty() { :passes } else { :breaks } }
+}
+
+fn fact_of(person: Handle, name: Handle, event: Event) -> Fact {
+  fact = Fact { kind: :naturalization, person, event: name }
+  if event.kind == :renunciation { Fact { ..fact, kind: :renunciation } } else { fact }
 }
 
 // ## Every combination of dates
@@ -103,15 +187,7 @@ fn dated_facts(family: Family) -> List<(Fact, Span)> {
       }
     }
 
-    for name, event in person.events {
-      fact = Fact { kind: :naturalization, person: id, event: name }
-      found.push(
-        (
-          if event.kind == :renunciation { Fact { ..fact, kind: :renunciation } } else { fact },
-          event.date,
-        )
-      )
-    }
+    for name, event in person.events { found.push((fact_of(id, name, event), event.date)) }
   }
 
   found
@@ -144,19 +220,59 @@ fn settled(family: Family, is_chosen: fn(Fact) -> Bool) -> List<Family> {
   families
 }
 
-fn modeled(family: Family, rules: [Rule]) -> Map<Text, Text> {
-  var outcomes = Map<Text, Text>()
-  for exact in settled(family, _ => true) {
-    for held in claims_of("applicant", exact, rules) {
-      holds = is_citizen(exact.people["applicant"], held, dates.last_day, rules)
-      outcome: Text = if holds { "holds" } else { "broken" }
-      if outcomes.get_or_insert(held.line, outcome) != outcome {
-        outcomes[held.line] = "undetermined"
-      }
-    }
+fn modeled(family: Family, rules: [Rule]) -> List<Route> {
+  // No date changes which claims there are, or their order.
+  trials = settled(family, _ => true).map(exact => applicant_claims(exact, rules))
+  List.filled_by(trials[0].size, at => merged_route(trials.map(claims => claims[at]), family))
+}
+
+// What's to be said of one claim, given what became of it on each combination of dates.
+fn merged_route(trials: [Claim], family: Family) -> Route {
+  (line, rests_on) = (trials[0].line, trials[0].rests_on)
+  steps = List.filled_by(
+    trials[0].steps.size,
+    at => merged_step(trials.map(held => held.steps[at]), family),
+  )
+  holding = trials.count(held => held.steps.all(step => step.verdict == :passes))
+  if holding == 0 {
+    at = steps.find_where(step => step.verdict == :breaks)
+      else panic("a line that never holds has a step that never passes")
+    return Route { line, outcome: :broken, steps: steps[..at], breaks_at: steps[at] }
   }
 
-  outcomes
+  Route {
+    line,
+    outcome: if holding == trials.size { :holds } else { :undetermined },
+    steps,
+    documents_needed: rests_on.filter(
+      fact => not family.records.any((_, held) => held.proves == fact)
+    ),
+  }
+}
+
+// The first trial has the earliest of each date, and the last has the latest.
+fn merged_step(trials: [Step], family: Family) -> Step {
+  var step = Step { ..trials[0], obstacles: [] }
+  if step.date is some(earliest) and trials.last()?.date is some(latest) {
+    step.date = Span { first: earliest.first, last: latest.last }
+  }
+
+  for trial in trials {
+    if trial.verdict != step.verdict { step.verdict = :undetermined }
+    for rule in trial.rules { step.rules.push_unique(rule) }
+  }
+
+  events = family.people[step.parent else step.person].events
+  for _, same in trials
+      .flat_map(trial => trial.obstacles)
+      .group_by(obstacle => name_of_obstacle(obstacle)) {
+    var obstacle = same.min_by(found => found.date?.first else 0) else panic("no group is empty")
+    obstacle.is_certain = same.size == trials.size
+    if obstacle.event is some(event) { obstacle.date = events[event].date }
+    step.obstacles.push(obstacle)
+  }
+
+  step
 }
 
 // ## Random cases
@@ -215,7 +331,45 @@ fn random_family(edit rng: Rng) -> Family {
     redate(edit family, fact, date.first - rng.below(2), date.last + 1)
   }
 
+  for at, (proves, _) in facts {
+    if rng.below(3) == 0 {
+      family.records["record-{at}"] = Record { proves, description: "A copy" }
+    }
+  }
+
   family
+}
+
+fn some_days(edit rng: Rng, from: Int, choices: Int) -> Span {
+  first = from + rng.below(choices)
+  Span { first, last: first + rng.below(4) }
+}
+
+// In a whole family, few uncertain dates meet in one step. Here they all do, around changes of law.
+fn random_pair(edit rng: Rng) -> Family {
+  var parent = Person { name: "b", born: some_day(edit rng, 0, 1), born_in: some_country(edit rng) }
+  parent.events["oath"] = Event {
+    kind: :naturalization,
+    country: "veldra",
+    date: some_days(edit rng, 3, 5),
+  }
+
+  parent.events["quit"] = Event {
+    kind: :renunciation,
+    country: "veldra",
+    date: some_days(edit rng, 3, 8),
+  }
+
+  parent.events["left"] = Event {
+    kind: :naturalization,
+    country: "us",
+    date: some_days(edit rng, 3, 8),
+  }
+
+  var child = Person { name: "a", born: some_days(edit rng, 5, 4), born_in: "us" }
+  adopted = if rng.below(2) == 0 { some_days(edit rng, child.born.first + 362, 6) } else { none }
+  child.parents["b"] = Parentage { role: :mother, adopted }
+  Family { people: Map.of_pairs([("applicant", child), ("b", parent)]) }
 }
 
 // ## The comparison
@@ -224,24 +378,54 @@ fn screened(family: Family, country: Country) -> Report {
   screening.screen(Ancestry(family), family.records, country)
 }
 
-// The model's name for a route, or none if it has no tie to the country.
-fn name_of(route: Route) -> Text? {
-  start = route.steps.first() else try route.breaks_at
-  if start.obstacles.any(obstacle => obstacle.reason == "no_tie_to_country") { return none }
-  "{start.event else "birth"} {route.line.join(" ")}"
+fn name_of(route: Route) -> Text {
+  "{route.steps.first()?.event else "birth"} {route.line.join(" ")}"
 }
 
-test "every line is found, and has the model's outcome" (seed: u32) {
+fn name_of_obstacle(obstacle: Explanation) -> Text { "{obstacle.reason} {obstacle.event else "-"}" }
+
+fn in_order(facts: [Fact]) -> List<Fact> { facts.sorted_by(fact => json.encode(fact)) }
+
+// Sorts the lists whose order the model doesn't give.
+fn normalized(take routes: List<Route>) -> List<Route> {
+  for edit route in routes {
+    route.documents_needed = in_order(route.documents_needed)
+    for edit step in route.steps { normalize(edit step) }
+    if edit route.breaks_at is some(step) { normalize(edit step) }
+  }
+
+  routes.sorted_by(route => name_of(route))
+}
+
+fn normalize(edit step: Step) {
+  step.obstacles.sort_by(obstacle => name_of_obstacle(obstacle))
+  step.dates_to_confirm = []  // The model has none.
+}
+
+fn compare_with_model(family: Family, country: Country) {
+  (report, expected) = (screened(family, country), normalized(modeled(family, country.rules)))
+  found = normalized(report.promising + report.undetermined + report.broken)
+  expect found.map(route => name_of(route)) == expected.map(route => name_of(route))
+  for at, route in found { expect route == expected[at] }
+
+  needed = Set.of(expected.flat_map(route => route.documents_needed))
+  expect in_order(report.documents_needed) == in_order(needed.keys())
+
+  for routes in [report.promising, report.undetermined, report.broken] {
+    expect routes.map(route => (route.documents_needed.size, route.line.size)).is_sorted()
+  }
+}
+
+test "a family's lines, breaks, reasons and documents are the model's" (seed: u32) {
   var rng = random.new(seed)
   (country, family) = (random_country(edit rng), random_family(edit rng))
-  report = screened(family, country)
+  compare_with_model(family, country)
+}
 
-  found = (report.promising + report.undetermined + report.broken).filter_map(route => {
-    "{try name_of(route)}: {route.outcome}"
-  })
-
-  expect found.sorted()
-    == modeled(family, country.rules).map((line, outcome) => "{line}: {outcome}").sorted()
+test "so are those of a parent and a child whose dates are all uncertain" (seed: u32) {
+  var rng = random.new(seed)
+  (country, family) = (random_country(edit rng), random_pair(edit rng))
+  compare_with_model(family, country)
 }
 
 test "confirming the listed dates decides a line" (seed: u32) {

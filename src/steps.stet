@@ -37,7 +37,8 @@ pub type Bar =
   | generation_limit
   | parent_not_yet_citizen
 
-pub type Cause = no_birthright | bar(Bar) | loss(Loss)
+// A loss comes with the first rule under which it could have ended the citizenship.
+pub type Cause = no_birthright | bar(Bar) | loss(Loss, rule: Handle)
 
 // A cause that applies on some of the possible dates, or on all of them if it's certain.
 pub data Obstacle { cause: Cause, is_certain: Bool }
@@ -167,9 +168,14 @@ fn losses_by(rules: Rules, status: Status, date: Span) -> List<Obstacle> {
   claim result.is_empty()
     == every loss in status.losses { not may_end_by(rules, status, loss, date.last) }
 
-  status.losses.filter(loss => may_end_by(rules, status, loss, date.last)).map(loss => Obstacle {
-    cause: :loss(loss),
-    is_certain: must_end(rules, status, loss) and loss.date.last <= date.first,
+  status.losses.filter(loss => may_end_by(rules, status, loss, date.last)).map(loss => {
+    first = periods(rules, loss.date)
+        .first_where(period => may_end_in(period, status, loss, date.last))
+      else panic("may_end_by found such a period")
+    Obstacle {
+      cause: :loss(loss, first.rule.name),
+      is_certain: must_end(rules, status, loss) and loss.date.last <= date.first,
+    }
   })
 }
 
@@ -187,11 +193,13 @@ fn may_end_by(rules: Rules, status: Status, loss: Loss, day: Day) -> Bool {
     }
   }
 
-  periods(rules, loss.date).any(period => {
-    period.rule.lost_by.has(loss.cause)
-      and period.days.first <= day
-      and (status.naturalized is not some(gained) or gained.first < min(period.days.last, day))
-  })
+  periods(rules, loss.date).any(period => may_end_in(period, status, loss, day))
+}
+
+fn may_end_in(period: Period, status: Status, loss: Loss, day: Day) -> Bool {
+  period.rule.lost_by.has(loss.cause)
+    and period.days.first <= day
+    and (status.naturalized is not some(gained) or gained.first < min(period.days.last, day))
 }
 
 // Whether the loss ends the citizenship, whichever day it was on.

@@ -7,7 +7,7 @@ fn Finding.summary(self) -> Text {
     name: Text = match obstacle.cause {
       :no_birthright => "no_birthright"
       :bar(bar) => bar.name
-      :loss(loss) => loss.event
+      :loss(loss, _) => loss.event
     }
 
     words.push(if obstacle.is_certain { name } else { "{name}?" })

@@ -81,7 +81,7 @@ fn first_step(holder: Holder, origin: Origin, country: Country) -> Step {
         date: born,
         rules: rules_over(born, country),
         verdict: finding.verdict,
-        obstacles: explained(finding, country),
+        obstacles: explained(finding),
         dates_to_confirm: if finding.verdict == :undetermined { [birth_of(person)] } else { [] },
       }
     }
@@ -117,7 +117,7 @@ fn descent_step(parent: Holder, child: Holder, generations_abroad: Size, country
     date: born,
     rules: rules_over(born, country),
     verdict: finding.verdict,
-    obstacles: explained(finding, country),
+    obstacles: explained(finding),
     dates_to_confirm: doubts,
   }
 }
@@ -128,7 +128,7 @@ fn retention_step(holder: Holder, country: Country) -> Step {
     kind: :retention,
     person: holder.id,
     verdict: finding.verdict,
-    obstacles: explained(finding, country),
+    obstacles: explained(finding),
     dates_to_confirm: if finding.verdict == :undetermined {
       holder.doubts_about_status(finding)
     } else {
@@ -163,9 +163,9 @@ pub fn possible_losses(person: Person, country: Country) -> List<Loss> {
 fn Holder.doubts_about_status(self, finding: Finding) -> List<Fact> {
   var events = List<Handle>()
   for obstacle in finding.obstacles {
-    if obstacle.cause is not (:loss(_) | :bar(:parent_not_yet_citizen)) { continue }
+    if obstacle.cause is not (:loss(_, _) | :bar(:parent_not_yet_citizen)) { continue }
     if @naturalization is some(event) { events.push_unique(event) }
-    if obstacle.cause is :loss(loss) { events.push(loss.event) }
+    if obstacle.cause is :loss(loss, _) { events.push(loss.event) }
   }
 
   events
@@ -179,19 +179,18 @@ fn rules_over(date: Span, country: Country) -> List<Handle> {
   periods(country.rules, date).map(period => period.rule.name)
 }
 
-fn explained(finding: Finding, country: Country) -> List<Explanation> {
+fn explained(finding: Finding) -> List<Explanation> {
   finding.obstacles.map(obstacle => {
     is_certain = obstacle.is_certain
     match obstacle.cause {
       :no_birthright => Explanation { reason: "no_birthright", is_certain }
       :bar(bar) => Explanation { reason: bar.name, is_certain }
-      :loss(loss) => Explanation {
+      :loss(loss, rule) => Explanation {
         reason: "lost_by_{loss.cause}",
         is_certain,
         event: loss.event,
         date: loss.date,
-        rule: periods(country.rules, loss.date)
-          .first_where(period => period.rule.lost_by.has(loss.cause))?.rule.name,
+        rule,
       }
     }
   })

@@ -2,10 +2,10 @@ import ./family { Event, Family }
 import ./samples { add_parent, naturalize, only_applicant, span, veldra }
 
 // The steps of the line that goes back furthest.
-fn followed(family: Family) -> List<Step> {
+fn followed(family: Family, country: Country = veldra()) -> List<Step> {
   ancestry = Ancestry(family)
   line = ancestry.lines("veldra").last() else panic("every family has a line")
-  follow(line, ancestry, veldra())
+  follow(line, ancestry, country)
 }
 
 fn verdicts(family: Family) -> Text { followed(family).map(step => step.verdict.name).join(" ") }
@@ -34,6 +34,15 @@ test "a loss is explained by its event, and by the rule on that day" {
   expect json.encode(step.obstacles[0])
     == `{"reason":"lost_by_foreign_naturalization","is_certain":true,`
       + `"event":"oath-us","date":"1925","rule":"old"}`
+}
+
+test "a loss isn't put down to a rule that ended before the citizenship began" {
+  var family = only_applicant("1970"), country = veldra()
+  country.rules[1].lost_by.add(:foreign_naturalization)
+  add_parent(edit family, applicant, :father, "dad", "1920")
+  naturalize(edit family, "dad", "veldra", "1950")
+  naturalize(edit family, "dad", "us", "1940/1960")
+  expect followed(family, country)[1].obstacles[0].rule == "equal"
 }
 
 test "an undetermined step lists the uncertain dates that it turns on" {
