@@ -28,6 +28,8 @@
 - The applicant's own birth or naturalization starts a line too, and their own loss breaks one.
 - Each uncertain date may be any day of its range, whatever the others are. So a line can be
   undetermined because of an impossible order, such as an oath before a birth, if the ranges overlap.
+- A step asks to confirm just the dates that matter. One matters if changing it alone can change the
+  step's verdict, on some choice of the others. A step before a line's break still lists its own.
 - An event counts from the start of its day, so it affects a child born on that day. A naturalization
   in the country outranks a loss on the same day.
 - A loss with an uncertain date is shown with the first rule under which it could have ended the

@@ -10,9 +10,19 @@ pub const last_day = 2_932_896
 // A date that's known to lie between two days, both included. They're the same if it's exact.
 pub data Span { first: Day, last: Day } where first <= last
 
+pub fn Span.exactly(day: Day) -> Span { Span { first: day, last: day } }
+
 pub fn Span.has(self, day: Int) -> Bool { @first <= day <= @last }
 
 pub fn Span.is_exact(self) -> Bool { @first == @last }
+
+// The last day that meets a test which is true up to some day, and false afterward. If none does,
+// it's the day before the first.
+pub fn Span.last_while(self, is_met: fn(Day) -> Bool) -> Int {
+  if not is_met(@first) { return @first - 1 }
+  if is_met(@last) { return @last }
+  @first - 1 + (@last - @first).partition_point(offset => is_met(@first + offset))
+}
 
 // A Span is written as a day, a month or a year, or as two of those with a slash between them.
 pub Span is FromText {

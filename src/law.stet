@@ -70,6 +70,7 @@ pub fn periods(rules: Rules, span: Span) -> List<Period> {
   }
 
   var found = List<Period>()
+  found.reserve(rules.size)
   for i, rule in rules {
     invariant every day: Int {
       (span.has(day) and (i == rules.size or day < rules[i].first_day()))

@@ -238,6 +238,18 @@ test "confirming a date and adding records turns a doubt into a documented route
   })
 }
 
+test "a birth date isn't to be confirmed if none of its days changes the answer" {
+  with_server(() => {
+    ann = add_account("ann")
+    var family = only_applicant("1995")
+    add_parent(edit family, applicant, :father, "dad", "1950", "arvenia")
+    naturalize(edit family, "dad", "us", "1992")
+    report = ann.get("{open_case(ann, family)}/screenings/arvenia")
+    expect report.json_at("undetermined.0.steps.1.dates_to_confirm")
+      == `[{"kind":"naturalization","person":"dad","event":"oath-us"}]`
+  })
+}
+
 test "a screening follows the adviser's latest rules" {
   with_server(() => {
     ann = add_account("ann")

@@ -220,20 +220,45 @@ fn settled(family: Family, is_chosen: fn(Fact) -> Bool) -> List<Family> {
   families
 }
 
-fn modeled(family: Family, rules: [Rule]) -> List<Route> {
+// One combination of dates.
+data Trial {
   // No date changes which claims there are, or their order.
-  trials = settled(family, _ => true).map(exact => applicant_claims(exact, rules))
-  List.filled_by(trials[0].size, at => merged_route(trials.map(claims => claims[at]), family))
+  claims: List<Claim>,
+  // For each fact that could be a day later, the position of the trial that differs in just that.
+  next: Map<Fact, Int>,
+}
+
+fn trials_of(family: Family, rules: [Rule]) -> List<Trial> {
+  (families, facts) = (settled(family, _ => true), dated_facts(family))
+  days = families.map(exact => dated_facts(exact).map(((_, date)) => Int(date.first)))
+  positions = Map.of_pairs(List.filled_by(days.size, at => (days[at], at)))
+  List.filled_by(families.size, at => {
+    var next = Map<Fact, Int>()
+    for moved, (fact, _) in facts {
+      var later = copy days[at]
+      later[moved] += 1
+      if positions.get(later) is some(position) { next[fact] = position }
+    }
+
+    Trial { claims: applicant_claims(families[at], rules), next }
+  })
+}
+
+fn modeled(family: Family, rules: [Rule]) -> List<Route> {
+  trials = trials_of(family, rules)
+  List.filled_by(trials[0].claims.size, which => merged_route(trials, which, family))
 }
 
 // What's to be said of one claim, given what became of it on each combination of dates.
-fn merged_route(trials: [Claim], family: Family) -> Route {
-  (line, rests_on) = (trials[0].line, trials[0].rests_on)
-  steps = List.filled_by(
-    trials[0].steps.size,
-    at => merged_step(trials.map(held => held.steps[at]), family),
-  )
-  holding = trials.count(held => held.steps.all(step => step.verdict == :passes))
+fn merged_route(trials: [Trial], which: Int, family: Family) -> Route {
+  sample = trials[0].claims[which]
+  (line, rests_on) = (sample.line, sample.rests_on)
+  steps = List.filled_by(sample.steps.size, at => {
+    tried = trials.map(trial => trial.claims[which].steps[at])
+    Step { ..merged_step(tried, family), dates_to_confirm: deciding_dates(trials, tried) }
+  })
+
+  holding = trials.count(trial => trial.claims[which].steps.all(step => step.verdict == :passes))
   if holding == 0 {
     at = steps.find_where(step => step.verdict == :breaks)
       else panic("a line that never holds has a step that never passes")
@@ -248,6 +273,18 @@ fn merged_route(trials: [Claim], family: Family) -> Route {
       fact => not family.records.any((_, held) => held.proves == fact)
     ),
   }
+}
+
+// The dates that can change a step's verdict while all the others stay as they are.
+fn deciding_dates(trials: [Trial], tried: [Step]) -> List<Fact> {
+  var found = List<Fact>()
+  for at, trial in trials {
+    for fact, other in trial.next {
+      if tried[at].verdict != tried[other].verdict { found.push_unique(fact) }
+    }
+  }
+
+  found
 }
 
 // The first trial has the earliest of each date, and the last has the latest.
@@ -399,7 +436,7 @@ fn normalized(take routes: List<Route>) -> List<Route> {
 
 fn normalize(edit step: Step) {
   step.obstacles.sort_by(obstacle => name_of_obstacle(obstacle))
-  step.dates_to_confirm = []  // The model has none.
+  step.dates_to_confirm = in_order(step.dates_to_confirm)
 }
 
 fn compare_with_model(family: Family, country: Country) {
@@ -416,7 +453,7 @@ fn compare_with_model(family: Family, country: Country) {
   }
 }
 
-test "a family's lines, breaks, reasons and documents are the model's" (seed: u32) {
+test "a family's lines, breaks, reasons, doubts and documents are the model's" (seed: u32) {
   var rng = random.new(seed)
   (country, family) = (random_country(edit rng), random_family(edit rng))
   compare_with_model(family, country)

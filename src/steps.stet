@@ -3,7 +3,7 @@
 // Ranges may be centuries wide, so no function here goes through their days. While one rule is in
 // force, an earlier adoption always helps, and a later birth helps with everything but a loss. So
 // it's enough to try the ends of each period.
-part proofs/steps
+part doubts, proofs/steps
 
 import json { Json }
 import ./dates { Day, Span, age }
@@ -99,7 +99,7 @@ pub fn judge_retention(rules: Rules, status: Status) -> Finding {
     if status.allows(past) { not is_citizen_on(rules, status, past, dates.last_day) }
   }
 
-  obstacles = losses_by(rules, status, Span { first: dates.last_day, last: dates.last_day })
+  obstacles = losses_by(rules, status, Span.exactly(dates.last_day))
   proof may_be_citizen(rules, status, dates.last_day)
   proof must_be_citizen(rules, status, dates.last_day)
   finding(obstacles, may_pass: last_day_as_citizen(rules, status) == dates.last_day)
@@ -168,10 +168,9 @@ fn losses_by(rules: Rules, status: Status, date: Span) -> List<Obstacle> {
   claim result.is_empty()
     == every loss in status.losses { not may_end_by(rules, status, loss, date.last) }
 
-  status.losses.filter(loss => may_end_by(rules, status, loss, date.last)).map(loss => {
-    first = periods(rules, loss.date)
-        .first_where(period => may_end_in(period, status, loss, date.last))
-      else panic("may_end_by found such a period")
+  status.losses.filter_map(loss => {
+    in_force = periods(rules, loss.date)
+    first = try in_force.first_where(period => may_end_in(period, status, loss, date.last))
     Obstacle {
       cause: :loss(loss, first.rule.name),
       is_certain: must_end(rules, status, loss) and loss.date.last <= date.first,

@@ -78,6 +78,20 @@ test adopted {
   "1980", "1990"             => "breaks adoption_not_recognized"
 }
 
+fn adoption_doubts(born: Str, on: Str) -> (Bool, Bool) {
+  doubts = descent_doubts(sample_law(), Descent { ..child(born), adopted: span(on) })
+  (doubts.birth, doubts.adoption)
+}
+
+// Adoption counts for a birth from 1983-07-01.
+test adoption_doubts {
+  "1990", "2008"                       => (true, true)
+  "1950/1999", "2001-01/2001-06"       => (true, false)
+  "1950/1999", "2001-01/2001-07-01"    => (true, true)
+  "1992-02-29/1992-03-01", "2009/2011" => (false, true)
+  "1992-02-28/1992-02-29", "2009/2011" => (true, true)
+}
+
 fn born_abroad(born: Str, generations_abroad: Size) -> Text {
   judged(Descent { ..child(born), generations_abroad })
 }

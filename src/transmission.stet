@@ -6,7 +6,7 @@ import ./family { Fact, Person, adoption_of, applicant, birth_of, event_of }
 import ./law { Country, LossCause, periods }
 import ./lines { Ancestry, Line, Origin }
 import ./names { Handle }
-import ./steps { Descent, Finding, Loss, Obstacle, Status, Verdict }
+import ./steps { Descent, Doubts, Finding, Loss, Obstacle, Status, Verdict }
 
 // A line starts with a birth or a naturalization, has a descent for each child, and ends with
 // whether the applicant has kept the citizenship.
@@ -23,7 +23,7 @@ pub data Step is Json {
   rules: List<Handle> = [],
   verdict: Verdict,
   obstacles: List<Explanation> = [],
-  // Knowing these exactly would decide the step.
+  // Knowing these exactly would decide the step, and each of them could change its verdict.
   dates_to_confirm: List<Fact> = [],
 }
 
@@ -90,24 +90,21 @@ fn first_step(holder: Holder, origin: Origin, country: Country) -> Step {
 
 fn descent_step(parent: Holder, child: Holder, generations_abroad: Size, country: Country) -> Step {
   (born, parentage) = (child.person.born, child.person.parents[parent.id])
-  finding = steps.judge_descent(country.rules, Descent {
+  descent = Descent {
     parent: parent.status(country),
     role: parentage.role,
     born,
     adopted: parentage.adopted,
     generations_abroad,
-  })
+  }
 
-  var doubts = List<Fact>()
+  finding = steps.judge_descent(country.rules, descent)
+  var dates_to_confirm = List<Fact>()
   if finding.verdict == :undetermined {
-    if not born.is_exact() { doubts.push(birth_of(child.id)) }
-    if parentage.adopted is some(date)
-        and not date.is_exact()
-        and finding.obstacles.any(obstacle => obstacle.cause is :bar(:adopted_too_late)) {
-      doubts.push(adoption_of(child.id, parent.id))
-    }
-
-    doubts += parent.doubts_about_status(finding)
+    doubts = steps.descent_doubts(country.rules, descent)
+    if doubts.birth { dates_to_confirm.push(birth_of(child.id)) }
+    if doubts.adoption { dates_to_confirm.push(adoption_of(child.id, parent.id)) }
+    dates_to_confirm += parent.events_in(doubts)
   }
 
   Step {
@@ -118,19 +115,20 @@ fn descent_step(parent: Holder, child: Holder, generations_abroad: Size, country
     rules: rules_over(born, country),
     verdict: finding.verdict,
     obstacles: explained(finding),
-    dates_to_confirm: doubts,
+    dates_to_confirm,
   }
 }
 
 fn retention_step(holder: Holder, country: Country) -> Step {
-  finding = steps.judge_retention(country.rules, holder.status(country))
+  status = holder.status(country)
+  finding = steps.judge_retention(country.rules, status)
   Step {
     kind: :retention,
     person: holder.id,
     verdict: finding.verdict,
     obstacles: explained(finding),
     dates_to_confirm: if finding.verdict == :undetermined {
-      holder.doubts_about_status(finding)
+      holder.events_in(steps.retention_doubts(country.rules, status))
     } else {
       []
     },
@@ -159,18 +157,10 @@ pub fn possible_losses(person: Person, country: Country) -> List<Loss> {
   })
 }
 
-// The holder's events that have uncertain dates, and that an obstacle turns on.
-fn Holder.doubts_about_status(self, finding: Finding) -> List<Fact> {
-  var events = List<Handle>()
-  for obstacle in finding.obstacles {
-    if obstacle.cause is not (:loss(_, _) | :bar(:parent_not_yet_citizen)) { continue }
-    if @naturalization is some(event) { events.push_unique(event) }
-    if obstacle.cause is :loss(loss, _) { events.push(loss.event) }
-  }
-
-  events
-    .filter(id => not @person.events[id].date.is_exact())
-    .map(id => event_of(@id, id, @person.events[id].kind))
+fn Holder.events_in(self, doubts: Doubts) -> List<Fact> {
+  var events = doubts.losses.map(loss => loss.event)
+  if doubts.naturalization and @naturalization is some(event) { events.insert(0, event) }
+  events.map(id => event_of(@id, id, @person.events[id].kind))
 }
 
 // ## Explanations

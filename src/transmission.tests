@@ -52,6 +52,18 @@ test "an undetermined step lists the uncertain dates that it turns on" {
   expect followed(emigrants("1920", "1920-06-01"))[1].dates_to_confirm == [birth_of("dad")]
 }
 
+fn to_confirm(father_born: Str, grandfather_naturalized: Str) -> Text {
+  step = followed(emigrants(father_born, grandfather_naturalized))[1]
+  step.dates_to_confirm.map(fact => fact.kind.name).join(" ")
+}
+
+// Naturalizing abroad is no loss from 1948.
+test to_confirm {
+  "1950", "1947/1948" => "naturalization"
+  "1947", "1947/1948" => "birth naturalization"
+  "1950", "1948"      => ""
+}
+
 // The law allows two generations abroad from 1983.
 fn third_generation(grandfather_born_in: Handle) -> Text {
   var family = only_applicant("1990")
