@@ -1,4 +1,6 @@
 // Finds every line along which a country's citizenship could have reached the applicant.
+part proofs/lines
+
 import ./family { Family, People, Person, Refusal, applicant }
 import ./names { Handle }
 
@@ -14,14 +16,60 @@ pub type Origin = birth | naturalization(event: Handle) | no_tie
 
 pub data Line { chain: Chain, origin: Origin }
 
-// A family's people, with a chain for each way up from the applicant.
+// Each person is a parent of the next, and the last is the applicant.
+pub spec fn is_chain(chain: [Handle], people: People) -> Bool {
+  chain.size > 0
+    and chain[chain.size - 1] == applicant
+    and every at in 1..chain.size { is_parent(chain[at - 1], chain[at], people) }
+}
+
+pub spec fn is_parent(parent: Handle, child: Handle, people: People) -> Bool {
+  people.get(child) is some(person) and person.parents.has(parent)
+}
+
+// A line starts with a birth or a naturalization in the country, or else at the top of a branch
+// that has neither.
+pub spec fn is_line(line: Line, people: People, country: Handle) -> Bool {
+  is_chain(line.chain, people) and starts_with(line.origin, line.chain, people, country)
+}
+
+pub spec fn starts_with(origin: Origin, chain: [Handle], people: People, country: Handle) -> Bool {
+  chain.size > 0 and people.get(chain[0]) is some(ancestor) and match origin {
+    :no_tie => ancestor.parents.is_empty() and every id in chain {
+      people.get(id) is some(person) and not has_tie(person, country)
+    }
+    else => is_tie(origin, ancestor, country)
+  }
+}
+
+pub spec fn is_tie(origin: Origin, person: Person, country: Handle) -> Bool {
+  match origin {
+    :birth => person.born_in == country
+    :naturalization(id) => person.events.get(id) is some(event)
+      and event.kind == :naturalization
+      and event.country == country
+    :no_tie => false
+  }
+}
+
+pub spec fn has_tie(person: Person, country: Handle) -> Bool {
+  any origin: Origin { is_tie(origin, person, country) }
+}
+
+// A family's people, with one chain for each way up from the applicant.
 pub type Ancestry { pub readonly people: People, chains: List<Chain> }
-  claim @chains.has([applicant])
-  claim every chain in @chains { is_continued(chain, @people, @chains) }
+  claim every chain: Chain { @chains.has(chain) == is_chain(chain, @people) }
+  claim @chains.all_distinct(chain => chain)
+  // Nobody is their own ancestor.
+  claim every chain in @chains { chain.all_distinct(id => id) }
 
 // The family must have passed its check. This fails with a Refusal if it's too large to screen.
 pub fn Ancestry.new(family: Family) -> Ancestry {
-  Ancestry { people: family.people, chains: chains_in(family.people) }
+  claim if succeeds { identical(result.people, family.people) }
+
+  chains = chains_in(family.people)
+  proof chains_are_exact(chains, family.people)
+  Ancestry { people: family.people, chains }
 }
 
 pub fn Ancestry.person(self, id: Handle) -> read Person { person_in(@people, id) }
@@ -32,14 +80,18 @@ fn person_in(people: People, id: Handle) -> read Person {
 
 // Nearer ancestors come first.
 fn chains_in(people: People) -> List<Chain> {
-  // No way up is left out.
   claim if succeeds {
-    result.has([applicant]) and every chain in result { is_continued(chain, people, result) }
+    is_traced(result, people) and result.all_distinct(chain => chain)
   }
 
   var chains: List<Chain> = [[applicant]], done = 0, lines = 0
   while done < chains.size {
+    invariant chains.size > 0 and chains[0] == [applicant]
     invariant every chain in chains[..done] { is_continued(chain, people, chains) }
+    invariant every chain in chains[..done] { chain.size - 1 <= max_generations }
+    invariant every chain in chains { is_chain(chain, people) }
+    invariant every chain in chains { chain.size == 1 or chains[..done].has(chain[1..]) }
+    invariant chains.all_distinct(chain => chain)
 
     chain = chains[done]
     ancestor = person_in(people, chain[0])
@@ -56,26 +108,35 @@ fn chains_in(people: People) -> List<Chain> {
   chains
 }
 
-spec fn is_continued(chain: Chain, people: People, chains: [Chain]) -> Bool {
-  chain.first() is some(id)
-    and people.get(id) is some(ancestor)
-    and every parent, _ in ancestor.parents {
-      any longer in chains { longer == [parent] + chain }
-    }
-}
-
 // There's a line for each birth and each naturalization in the country, on each chain. A branch
 // that ends without either gets one too, so that the report accounts for it.
 pub fn Ancestry.lines(self, country: Handle) -> List<Line> {
-  claim every chain in @chains {
-    every origin in origins(@person(chain[0]), country) { result.has(Line { chain, origin }) }
+  // No line is left out, invented or repeated.
+  claim every line: Line { result.has(line) == is_line(line, @people, country) }
+  claim result.all_distinct(line => line)
+  claim every line in result { line.chain.all_distinct(id => id) }
+
+  var found = List<Line>()
+  for at, chain in @chains {
+    invariant found.all_distinct(line => line)
+    invariant every line: Line {
+      found.has(line)
+        == (@chains[..at].has(line.chain)
+          and starts_with(line.origin, line.chain, @people, country))
+    }
+
+    found += @lines_on(chain, country)
   }
 
-  @chains.flat_map(chain => @lines_on(chain, country))
+  found
 }
 
 fn Ancestry.lines_on(self, chain: Chain, country: Handle) -> List<Line> {
-  claim every origin in origins(@person(chain[0]), country) { result.has(Line { chain, origin }) }
+  claim every line: Line {
+    result.has(line) == (line.chain == chain and starts_with(line.origin, chain, @people, country))
+  }
+
+  claim result.all_distinct(line => line)
 
   ancestor = @person(chain[0])
   if ancestor.parents.is_empty() and chain.all(id => origins(@person(id), country).is_empty()) {
@@ -86,12 +147,9 @@ fn Ancestry.lines_on(self, chain: Chain, country: Handle) -> List<Line> {
 }
 
 fn origins(person: Person, country: Handle) -> List<Origin> {
-  claim if person.born_in == country { result.has(:birth) }
-  claim every id, event in person.events {
-    if event.kind == :naturalization and event.country == country {
-      result.has(:naturalization(id))
-    }
-  }
+  claim every origin: Origin { result.has(origin) == is_tie(origin, person, country) }
+  claim result.all_distinct(origin => origin)
+  claim result.is_empty() == not has_tie(person, country)
 
   var found = List<Origin>()
   if person.born_in == country { found.push(:birth) }
