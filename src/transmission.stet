@@ -1,12 +1,16 @@
 // Follows a citizenship down one line, and explains each step. Nothing here can see the client's
 // records, so a missing document can't change a verdict.
+part history, proofs/transmission
+
 import json { Json }
-import ./dates { Span }
-import ./family { Fact, Person, adoption_of, applicant, birth_of, event_of }
-import ./law { Country, LossCause, periods }
-import ./lines { Ancestry, Line, Origin }
+import ./dates { Day, Span, age }
+import ./family {
+  Event, EventKind, Fact, People, Person, adoption_of, applicant, birth_of, event_of,
+}
+import ./law { Country, LossCause, Rule, periods, rule_on }
+import ./lines { Ancestry, Line, Origin, is_line, is_tie }
 import ./names { Handle }
-import ./steps { Descent, Doubts, Finding, Loss, Obstacle, Status, Verdict }
+import ./steps { Days, Descent, Doubts, Finding, Loss, Obstacle, Past, Status, Verdict, passes_on }
 
 // A line starts with a birth or a naturalization, has a descent for each child, and ends with
 // whether the applicant has kept the citizenship.
@@ -39,12 +43,60 @@ pub data Explanation is Json {
 // Someone on a line, and their naturalization if the line starts with it.
 data Holder { id: Handle, person: read Person, naturalization: Handle? = none }
 
+spec fn Holder.is_valid(self, country: Country) -> Bool {
+  @naturalization is not some(event) or is_tie(:naturalization(event), @person, country.code)
+}
+
+// Whether a step shows the people and the date that belong at this position of a line.
+pub spec fn Step.stands_at(self, line: Line, at: Int, people: People) -> Bool {
+  if at == line.chain.size { return @kind == :retention and @person == applicant }
+  holder = holder_at(line, at, people) else return false
+  @person == holder.id
+    and @parent == line.chain.get(at - 1)
+    and @event == holder.naturalization
+    and if holder.naturalization is some(event) {
+      @kind == :naturalization and @date == holder.person.events.get(event)?.date
+    } else {
+      @kind == (if at == 0 { :birth } else { :descent }) and @date == holder.person.born
+    }
+}
+
+// A step passes if it would in every history, and breaks if it would in none.
+pub spec fn is_verdict_at(
+  verdict: Verdict,
+  line: Line,
+  at: Int,
+  people: People,
+  country: Country,
+) -> Bool {
+  (verdict == :passes) == (every history: History { history.passes_at(line, at, people, country) })
+    and (verdict == :breaks)
+      == every history: History { not history.passes_at(line, at, people, country) }
+}
+
 pub fn follow(line: Line, ancestry: Ancestry, country: Country) -> List<Step> {
+  proved require is_line(line, ancestry.people, country.code)
+
+  // The start, each parent and child, and the end have a step each, judged on their own dates.
+  claim result.size == line.chain.size + 1
+  claim every at, step in result { step.stands_at(line, at, ancestry.people) }
+  claim every at, step in result {
+    is_verdict_at(step.verdict, line, at, ancestry.people, country)
+  }
+
   var holder = Holder { id: line.chain[0], person: ancestry.person(line.chain[0]) }
   if line.origin is :naturalization(event) { holder.naturalization = event }
 
   var found: List<Step> = [first_step(holder, line.origin, country)], generations_abroad = 0
-  for id in line.chain[1..] {
+  for done, id in line.chain[1..] {
+    invariant found.size == done + 1
+    invariant holder_at(line, done, ancestry.people) is some(same) and identical(holder, same)
+    invariant generations_abroad == generations_abroad_at(line, done, ancestry.people, country)
+    invariant every at, step in found { step.stands_at(line, at, ancestry.people) }
+    invariant every at, step in found {
+      is_verdict_at(step.verdict, line, at, ancestry.people, country)
+    }
+
     child = Holder { id, person: ancestry.person(id) }
     generations_abroad = if child.person.born_in == country.code {
       0
@@ -60,6 +112,13 @@ pub fn follow(line: Line, ancestry: Ancestry, country: Country) -> List<Step> {
 }
 
 fn first_step(holder: Holder, origin: Origin, country: Country) -> Step {
+  claim (result.verdict == :passes)
+    == every history: History { history.gains(holder, origin, country) }
+  claim (result.verdict == :breaks)
+    == every history: History { not history.gains(holder, origin, country) }
+
+  proof birth_is_exact(holder, country, true)
+  proof birth_is_exact(holder, country, false)
   (person, born) = (holder.id, holder.person.born)
   match origin {
     :no_tie => {
@@ -89,6 +148,13 @@ fn first_step(holder: Holder, origin: Origin, country: Country) -> Step {
 }
 
 fn descent_step(parent: Holder, child: Holder, generations_abroad: Size, country: Country) -> Step {
+  proved require parent.is_valid(country)
+  claim (result.verdict == :passes)
+    == every history: History { history.inherits(parent, child, generations_abroad, country) }
+  claim (result.verdict == :breaks) == every history: History {
+    not history.inherits(parent, child, generations_abroad, country)
+  }
+
   (born, parentage) = (child.person.born, child.person.parents[parent.id])
   descent = Descent {
     parent: parent.status(country),
@@ -98,6 +164,8 @@ fn descent_step(parent: Holder, child: Holder, generations_abroad: Size, country
     generations_abroad,
   }
 
+  proof descent_is_exact(descent, parent, child, country, true)
+  proof descent_is_exact(descent, parent, child, country, false)
   finding = steps.judge_descent(country.rules, descent)
   var dates_to_confirm = List<Fact>()
   if finding.verdict == :undetermined {
@@ -120,7 +188,15 @@ fn descent_step(parent: Holder, child: Holder, generations_abroad: Size, country
 }
 
 fn retention_step(holder: Holder, country: Country) -> Step {
+  proved require holder.is_valid(country)
+  claim (result.verdict == :passes)
+    == every history: History { history.is_citizen_on(holder, dates.last_day, country) }
+  claim (result.verdict == :breaks)
+    == every history: History { not history.is_citizen_on(holder, dates.last_day, country) }
+
   status = holder.status(country)
+  proof retention_is_exact(status, holder, country, true)
+  proof retention_is_exact(status, holder, country, false)
   finding = steps.judge_retention(country.rules, status)
   Step {
     kind: :retention,
@@ -140,11 +216,19 @@ fn retention_step(holder: Holder, country: Country) -> Step {
 fn Holder.naturalized(self) -> Span? { @person.events[try @naturalization].date }
 
 fn Holder.status(self, country: Country) -> Status {
+  claim if @is_valid(country) { is_status_of(result, self, country) }
+
   Status { naturalized: @naturalized(), losses: possible_losses(@person, country) }
 }
 
 // The events that would end the country's citizenship under at least one of its rules.
 pub fn possible_losses(person: Person, country: Country) -> List<Loss> {
+  claim every loss in result { is_loss_of(loss, person, country) }
+  claim result.all_distinct(loss => loss.event)
+  claim every id, event in person.events {
+    may_be_loss(event, country) == any loss in result { loss.event == id }
+  }
+
   person.events.filter_map((id, event) => {
     cause: LossCause = match event.kind {
       :naturalization if event.country != country.code => :foreign_naturalization
