@@ -12,6 +12,14 @@ spec fn History.day_of(self, fact: Fact, range: Span) -> Day {
   if @days.get(fact) is some(day) and range.has(day) { day } else { range.first }
 }
 
+pub spec fn always_holds(line: Line, people: People, country: Country) -> Bool {
+  every history: History { history.holds(line, people, country) }
+}
+
+pub spec fn never_holds(line: Line, people: People, country: Country) -> Bool {
+  every history: History { not history.holds(line, people, country) }
+}
+
 // Whether the applicant has the citizenship by this line.
 pub spec fn History.holds(self, line: Line, people: People, country: Country) -> Bool {
   every at in 0..=line.chain.size { @passes_at(line, at, people, country) }

@@ -75,7 +75,7 @@ pub spec fn is_verdict_at(
 }
 
 pub fn follow(line: Line, ancestry: Ancestry, country: Country) -> List<Step> {
-  proved require is_line(line, ancestry.people, country.code)
+  proved require is_line(line, ancestry.people, country.code), line.chain.all_distinct(id => id)
 
   // The start, each parent and child, and the end have a step each, judged on their own dates.
   claim result.size == line.chain.size + 1
@@ -83,6 +83,12 @@ pub fn follow(line: Line, ancestry: Ancestry, country: Country) -> List<Step> {
   claim every at, step in result {
     is_verdict_at(step.verdict, line, at, ancestry.people, country)
   }
+
+  // No uncertain date can make the line's outcome wrong, or leave it open without changing it.
+  claim (every step in result { step.verdict == :passes })
+    == always_holds(line, ancestry.people, country)
+  claim (any step in result { step.verdict == :breaks })
+    == never_holds(line, ancestry.people, country)
 
   var holder = Holder { id: line.chain[0], person: ancestry.person(line.chain[0]) }
   if line.origin is :naturalization(event) { holder.naturalization = event }
@@ -108,7 +114,9 @@ pub fn follow(line: Line, ancestry: Ancestry, country: Country) -> List<Step> {
     holder = child
   }
 
-  found + [retention_step(holder, country)]
+  found.push(retention_step(holder, country))
+  proof steps_decide_line(found, line, ancestry.people, country)
+  found
 }
 
 fn first_step(holder: Holder, origin: Origin, country: Country) -> Step {

@@ -2,6 +2,38 @@
 // was read from over all of their histories.
 part of transmission
 
+// ## A harm that never happens
+
+// A client who knows every date always gets an answer.
+pub proof fn exact_dates_decide(line: Line, people: People, country: Country) {
+  require every _, person in people {
+    person.born.is_exact()
+      and (every _, event in person.events { event.date.is_exact() })
+      and every _, parentage in person.parents {
+        parentage.adopted is not some(date) or date.is_exact()
+      }
+  }
+
+  claim always_holds(line, people, country) or never_holds(line, people, country)
+
+  prove every one: History {
+    every other: History {
+      every at in 0..=line.chain.size {
+        one.passes_at(line, at, people, country) == other.passes_at(line, at, people, country)
+      }
+    }
+  } by {
+    if holder_at(line, at, people) is some(child) { prove one.born(child) == other.born(child) }
+    if holder_at(line, at - 1, people) is some(parent) {
+      prove every id, event in parent.person.events {
+        one.happened(parent, id, event) == other.happened(parent, id, event)
+      }
+
+      prove one.naturalized(parent) == other.naturalized(parent)
+    }
+  }
+}
+
 // ## A status
 
 spec fn is_loss_of(loss: Loss, person: Person, country: Country) -> Bool {
@@ -212,5 +244,107 @@ proof fn descent_is_exact(
 
     same_status(history, same.parent, status, parent, country, same.born)
     prove descent.allows(same) and passes_on(country.rules, descent, same) != outcome
+  }
+}
+
+// ## The whole line
+
+proof fn steps_decide_line(found: [Step], line: Line, people: People, country: Country) {
+  require line.chain.all_distinct(id => id), found.size == line.chain.size + 1
+  require every at, step in found { is_verdict_at(step.verdict, line, at, people, country) }
+  claim (every step in found { step.verdict == :passes }) == always_holds(line, people, country)
+  claim (any step in found { step.verdict == :breaks }) == never_holds(line, people, country)
+
+  if every step in found { step.verdict != :breaks } {
+    first_steps_can_pass(found, found.size, line, people, country)
+  }
+}
+
+// No two steps read the same date, so histories that suit each one can be joined to suit them all.
+proof fn first_steps_can_pass(
+  found: [Step],
+  count: Int,
+  line: Line,
+  people: People,
+  country: Country,
+) {
+  require line.chain.all_distinct(id => id), 0 <= count <= found.size
+  require every at, step in found {
+    step.verdict != :breaks and is_verdict_at(step.verdict, line, at, people, country)
+  }
+
+  claim any history: History { history.passes_first(count, line, people, country) }
+  decreases count
+
+  if count == 0 {
+    prove History { days: SpecMap<Fact, Day>() }.passes_first(0, line, people, country)
+    return
+  }
+
+  last = count - 1
+  first_steps_can_pass(found, last, line, people, country)
+  prove is_verdict_at(found[last].verdict, line, last, people, country)
+  prove every earlier: History {
+    every later: History {
+      if earlier.passes_first(last, line, people, country)
+          and later.passes_at(line, last, people, country) {
+        any history: History { history.passes_first(count, line, people, country) }
+      }
+    }
+  } by {
+    kept = earlier.days.filter((fact, _) => not is_read_at(fact, line, last))
+    joined = History {
+      days: kept.union(later.days.filter((fact, _) => is_read_at(fact, line, last))),
+    }
+
+    other_dates_are_ignored(joined, later, line, last, people, country)
+    prove every at in 0..last { joined.passes_at(line, at, people, country) } by {
+      prove every fact: Fact {
+        not (is_read_at(fact, line, at) and is_read_at(fact, line, last))
+      }
+
+      other_dates_are_ignored(joined, earlier, line, at, people, country)
+    }
+
+    prove joined.passes_first(count, line, people, country)
+  }
+}
+
+spec fn History.passes_first(
+  self,
+  count: Int,
+  line: Line,
+  people: People,
+  country: Country,
+) -> Bool {
+  every at in 0..count { @passes_at(line, at, people, country) }
+}
+
+// A step reads the child's birth and adoption, and the parent's events.
+spec fn is_read_at(fact: Fact, line: Line, at: Int) -> Bool {
+  line.chain.get(if fact.kind is :birth | :adoption { at } else { at - 1 }) == fact.person
+}
+
+proof fn other_dates_are_ignored(
+  one: History,
+  other: History,
+  line: Line,
+  at: Int,
+  people: People,
+  country: Country,
+) {
+  require every fact: Fact {
+    if is_read_at(fact, line, at) { one.days.get(fact) == other.days.get(fact) }
+  }
+
+  claim one.passes_at(line, at, people, country) == other.passes_at(line, at, people, country)
+
+  if holder_at(line, at, people) is some(child) { prove one.born(child) == other.born(child) }
+  if holder_at(line, at - 1, people) is some(parent) {
+    prove every id, event in parent.person.events {
+      one.happened(parent, id, event) == other.happened(parent, id, event)
+    }
+
+    prove one.naturalized(parent) == other.naturalized(parent)
   }
 }
