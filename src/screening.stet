@@ -1,10 +1,12 @@
 // The report on one family under one country's rules.
 import json { Json }
-import ./family { Fact, Records, adoption_of, birth_of, event_of }
+import ./family { Fact, People, Records, adoption_of, birth_of, event_of }
 import ./law { Country }
-import ./lines { Ancestry, Chain, Line }
+import ./lines { Ancestry, Chain, Line, is_line }
 import ./names { Handle }
-import ./transmission { Step, follow, possible_losses }
+import ./transmission {
+  Step, always_holds, follow, is_verdict_at, may_be_loss, never_holds, possible_losses,
+}
 
 pub type Outcome = holds | undetermined | broken
 pub Outcome is Json
@@ -27,27 +29,155 @@ pub data Report is Json {
   documents_needed: List<Fact>,
 }
 
+spec fn Report.routes(self) -> [Route] { @promising + @undetermined + @broken }
+
+// All that a route has to say about a line.
+spec fn Route.reports(
+  self,
+  line: Line,
+  people: People,
+  records: Records,
+  country: Country,
+) -> Bool {
+  @line == line.chain
+    and (@outcome == :holds) == always_holds(line, people, country)
+    and (@outcome == :broken) == never_holds(line, people, country)
+    and @shows_steps(line, people, country)
+    and every fact: Fact {
+      @documents_needed.has(fact)
+        == (@outcome != :broken
+          and rests_on(line, fact, people, country)
+          and not is_recorded(fact, records))
+    }
+}
+
+// A broken line is shown as far as the first step that can't pass, and any other is shown whole.
+spec fn Route.shows_steps(self, line: Line, people: People, country: Country) -> Bool {
+  ends_rightly = if @breaks_at is some(step) {
+    @outcome == :broken
+      and step.verdict == :breaks
+      and is_step_at(step, line, @steps.size, people, country)
+  } else {
+    @outcome != :broken and @steps.size == line.chain.size + 1
+  }
+
+  ends_rightly and every at, step in @steps {
+    step.verdict != :breaks and is_step_at(step, line, at, people, country)
+  }
+}
+
+spec fn is_step_at(step: Step, line: Line, at: Int, people: People, country: Country) -> Bool {
+  step.stands_at(line, at, people) and is_verdict_at(step.verdict, line, at, people, country)
+}
+
+// A line rests on each birth and adoption along it, and on the date of anything that could have
+// given or ended the citizenship.
+spec fn rests_on(line: Line, fact: Fact, people: People, country: Country) -> Bool {
+  any at in 0..line.chain.size { is_needed_at(line, at, fact, people, country) }
+}
+
+spec fn is_needed_at(line: Line, at: Int, fact: Fact, people: People, country: Country) -> Bool {
+  id = line.chain.get(at) else return false
+  person = people.get(id) else return false
+  is_link = if line.chain.get(at - 1) is some(parent) {
+    person.parents.get(parent)?.adopted is not none and fact == adoption_of(id, parent)
+  } else {
+    line.origin is :naturalization(name) and fact == event_of(id, name, :naturalization)
+  }
+
+  fact == birth_of(id) or is_link or any name, event in person.events {
+    may_be_loss(event, country) and fact == event_of(id, name, event.kind)
+  }
+}
+
+spec fn is_recorded(fact: Fact, records: Records) -> Bool {
+  any _, record in records { record.proves == fact }
+}
+
 pub fn screen(ancestry: Ancestry, records: Records, country: Country) -> Report {
+  spec people = ancestry.people
+
   // One line that holds is enough, whatever became of the others.
-  claim (result.outcome == :holds) == any line in ancestry.lines(country.code) {
-    every step in follow(line, ancestry, country) { step.verdict == :passes }
+  claim (result.outcome == :holds) == any line: Line {
+    is_line(line, people, country.code) and always_holds(line, people, country)
   }
 
-  claim (result.outcome == :broken) == every line in ancestry.lines(country.code) {
-    any step in follow(line, ancestry, country) { step.verdict == :breaks }
+  claim (result.outcome == :broken) == every line: Line {
+    if is_line(line, people, country.code) { never_holds(line, people, country) }
   }
 
-  recorded = Set.of(records.map((_, record) => record.proves))
-  routes = ancestry.lines(country.code).map(line => {
-    route(
-      line.chain,
-      follow(line, ancestry, country),
-      documents_for(line, ancestry, country),
-      recorded,
-    )
-  })
+  // Each line has one route, and there are no others.
+  claim every line: Line {
+    if is_line(line, people, country.code) {
+      any route in result.routes() { route.reports(line, people, records, country) }
+    }
+  }
+
+  claim every route in result.routes() {
+    any line: Line {
+      is_line(line, people, country.code) and route.reports(line, people, records, country)
+    }
+  }
+
+  claim result.routes().size == ancestry.lines(country.code).size
+
+  // Each route is listed under its outcome.
+  claim every route in result.promising { route.outcome == :holds }
+  claim every route in result.undetermined { route.outcome == :undetermined }
+  claim every route in result.broken { route.outcome == :broken }
+
+  // The client is asked for every document that a live line lacks, and for no other.
+  claim every fact: Fact {
+    result.documents_needed.has(fact)
+      == (not is_recorded(fact, records) and any line: Line {
+        is_line(line, people, country.code)
+          and not never_holds(line, people, country)
+          and rests_on(line, fact, people, country)
+      })
+  }
+
+  recorded = recorded_facts(records)
+  all_lines = ancestry.lines(country.code)
+  routes = all_lines.map(line => screen_line(line, ancestry, recorded, country))
+  prove every at, line in all_lines {
+    is_line(line, people, country.code) and routes[at].reports(line, people, records, country)
+  }
+
+  prove every route in routes {
+    any line: Line {
+      is_line(line, people, country.code) and route.reports(line, people, records, country)
+    }
+  }
+
+  prove every line: Line {
+    if is_line(line, people, country.code) {
+      any route in routes { route.reports(line, people, records, country) }
+    }
+  }
 
   report(country.code, routes)
+}
+
+fn recorded_facts(records: Records) -> Set<Fact> {
+  claim every fact: Fact { result.has(fact) == is_recorded(fact, records) }
+
+  Set.of(records.map((_, record) => record.proves))
+}
+
+fn screen_line(line: Line, ancestry: Ancestry, recorded: Set<Fact>, country: Country) -> Route {
+  proved require is_line(line, ancestry.people, country.code), line.chain.all_distinct(id => id)
+  claim every records: Records {
+    if every fact: Fact { recorded.has(fact) == is_recorded(fact, records) } {
+      result.reports(line, ancestry.people, records, country)
+    }
+  }
+
+  route(
+    line.chain,
+    follow(line, ancestry, country),
+    documents_for(line, ancestry, country),
+    recorded,
+  )
 }
 
 fn route(line: Chain, steps: [Step], required: [Fact], recorded: Set<Fact>) -> Route {
@@ -80,11 +210,18 @@ fn route(line: Chain, steps: [Step], required: [Fact], recorded: Set<Fact>) -> R
   }
 }
 
-// A line rests on each birth and adoption along it, and on the date of anything that could have
-// given or ended the citizenship.
 fn documents_for(line: Line, ancestry: Ancestry, country: Country) -> List<Fact> {
+  claim every fact: Fact {
+    result.has(fact) == rests_on(line, fact, ancestry.people, country)
+  }
+
   var facts = List<Fact>()
   for at, id in line.chain {
+    invariant every fact: Fact {
+      facts.has(fact)
+        == any done in 0..at { is_needed_at(line, done, fact, ancestry.people, country) }
+    }
+
     person = ancestry.person(id)
     facts.push(birth_of(id))
     if at > 0 {
@@ -109,6 +246,18 @@ fn report(country: Handle, routes: [Route]) -> Report {
   claim is_permutation(result.promising, routes.filter(route => route.outcome == :holds))
   claim is_permutation(result.undetermined, routes.filter(route => route.outcome == :undetermined))
   claim result.broken == routes.filter(route => route.outcome == :broken)
+  claim every route in result.promising { route.outcome == :holds }
+  claim every route in result.undetermined { route.outcome == :undetermined }
+  claim every route in result.broken { route.outcome == :broken }
+  claim result.routes().size == routes.size
+  claim every route in routes {
+    any listed in result.routes() { identical(route, listed) }
+  }
+
+  claim every listed in result.routes() {
+    any route in routes { identical(route, listed) }
+  }
+
   claim every fact: Fact {
     result.documents_needed.has(fact) == any route in routes {
       route.outcome != :broken and route.documents_needed.has(fact)
@@ -116,6 +265,19 @@ fn report(country: Handle, routes: [Route]) -> Report {
   }
 
   (promising, undetermined) = (ranked(routes, :holds), ranked(routes, :undetermined))
+  proof outcomes_add_up(routes)
+  prove promising.size == routes.count(route => route.outcome == :holds)
+  prove undetermined.size == routes.count(route => route.outcome == :undetermined)
+  prove routes.filter(route => route.outcome == :broken).size
+    == routes.count(route => route.outcome == :broken)
+  prove every listed in promising {
+    any route in routes { identical(route, listed) }
+  }
+
+  prove every listed in undetermined {
+    any route in routes { identical(route, listed) }
+  }
+
   outcome: Outcome = if not promising.is_empty() {
     :holds
   } else if not undetermined.is_empty() {
@@ -132,6 +294,13 @@ fn report(country: Handle, routes: [Route]) -> Report {
     undetermined,
     broken: routes.filter(route => route.outcome == :broken),
   }
+}
+
+proof fn outcomes_add_up(routes: [Route]) {
+  claim routes.size
+    == routes.count(route => route.outcome == :holds)
+      + routes.count(route => route.outcome == :undetermined)
+      + routes.count(route => route.outcome == :broken)
 }
 
 // The route that lacks the fewest documents comes first, and then the one with the nearer ancestor.
