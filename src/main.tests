@@ -3,14 +3,18 @@ import json
 import tasks
 import server/access_test { Customer }
 import server/db { Schema }
+import server/request_search
 import server/scenarios { TestClient, anonymous, kill, start }
 import server/test_db
+import server/two_worlds
 import ./family { Event, Fact, Family, Person, Record, adoption_of, applicant, event_of }
-import ./law { Country, Rule }
+import ./law { Country, Rule, Rules }
+import ./lines { Ancestry }
 import ./names { Handle }
 import ./samples {
   add_parent, generous, link, naturalize, only_applicant, sample_law, span, veldra,
 }
+import ./screening
 import ./serving { add_account, admin, open_case, server_keys, with_token }
 
 with scenarios
@@ -109,6 +113,34 @@ test "an adviser can read a client's case, and another client can't" {
     expect [ann, admin(), bob].map(user => user.get("/cases").int_at("items.size")) == [1, 1, 0]
     expect bob.get(path).status() == 404
     expect bob.delete(path).status() == 404 and admin().delete(path).status() == 404
+  })
+}
+
+test "neither an adviser nor another client changes any part of a case" {
+  with_server(() => {
+    (ann, family) = (add_account("ann"), small_family())
+    path = open_case(ann, family)
+    for other in [add_account("bob"), add_account("ida", "adviser"), admin()] {
+      replies = [
+        other.put("{path}/people/aunt", json.encode(family.people["mom"])),
+        other.put("{path}/records/copy", json.encode(family.records["decree"])),
+        other.delete("{path}/records/decree"),
+        other.delete("{path}/people/mom"),
+      ]
+      expect replies.all(reply => reply.status() == 404)
+    }
+
+    expect read_case(ann, path) == family
+  })
+}
+
+test "a change to one case leaves its owner's others alone" {
+  with_server(() => {
+    ann = add_account("ann")
+    (changed, kept) = (open_case(ann, small_family()), open_case(ann, small_family()))
+    expect ann.delete("{changed}/people/mom").status() == 204
+    expect read_case(ann, changed) == only_applicant("1990-05-01")
+    expect read_case(ann, kept) == small_family()
   })
 }
 
@@ -267,6 +299,42 @@ test "a screening follows the adviser's latest rules" {
   })
 }
 
+test "a screening is the proved report for one whole rule set, even as advisers replace it" {
+  with_server(() => {
+    (ann, ida) = (add_account("ann"), add_account("ida", "adviser"))
+    var family = small_family()
+    family.people["mom"].born_in = "veldra"
+    path = "{open_case(ann, family)}/screenings/veldra"
+    laws: List<Rules> = [
+      sample_law(),
+      [generous("only")],
+      [generous("early"), generous("late", "1970-01-01")],
+    ]
+    reports = laws.map(
+      rules => json.encode(screening.screen(Ancestry(family), family.records, Country {
+        ..veldra(),
+        rules,
+      }))
+    )
+    expect admin().put("/countries/veldra", rule_set(laws[0])).status() == 204
+    expect ann.get(path).body == reports[0]
+
+    simulate(only: [], () => {
+      _ = tasks.map_index(3, at => match at {
+        0 => { expect reports.has(ann.get(path).body) }
+        1 => {
+          expect admin().put("/countries/veldra", rule_set(laws[1])).status() == 204
+        }
+        else => {
+          expect ida.put("/countries/veldra", rule_set(laws[2])).status() == 204
+        }
+      })
+    })
+
+    expect reports[1..].has(ann.get(path).body)
+  })
+}
+
 test "whatever fails, a case that's sent again is opened once, and whole" {
   with_server(() => {
     ann = add_account("ann").with_header("idempotency-key", "first-case")
@@ -280,7 +348,37 @@ test "whatever fails, a case that's sent again is opened once, and whole" {
 
 test "each route keeps clients apart, and keeps them from the advisers' work" {
   set_time_limit(5m)
-  access_test.run(with_server, set_up_customer, [:shared("/countries/*")])
+  access_test.run(with_server, set_up_customer, [:shared("/countries/*")], read_rows: test_db.rows)
+}
+
+test "no reply to another client depends on who is in a family" {
+  set_time_limit(5m)
+  two_worlds.run(with_server, worlds => {
+    (ann, bob) = (add_account("ann"), add_account("bob"))
+    own = open_case(bob, small_family())
+    opened = worlds.secretly_either(
+      owner: ann,
+      outsiders: [bob, anonymous()],
+      () => ann.post("/cases", json.encode(small_family())),
+      () => ann.post("/cases", json.encode(arvenian_family())),
+    )
+
+    // Each of these would be taken by one of her families, and refused by the other.
+    hers = "/cases/{opened.int_at("id")}"
+    for path in [hers, own] {
+      _ = bob.put("{path}/people/twin", json.encode(small_family().people[applicant]))
+      _ = bob.put("{path}/records/copy", json.encode(small_family().records["decree"]))
+      _ = bob.delete("{path}/records/decree")
+      worlds.also_get(["{path}/screenings/arvenia", "{path}/screenings/kestria"])
+    }
+
+    _ = bob.delete("{hers}/people/mom")
+  })
+}
+
+test "no series of requests makes the server fail" (seed: request_search.Seed) {
+  set_time_limit(5m)
+  request_search.run(with_server, seed, set_up_customer, requests: 150)
 }
 
 fn set_up_customer(name: Str) -> Customer {
@@ -323,6 +421,10 @@ fn set_up_customer(name: Str) -> Customer {
     people: [client],
     staff: [admin()],
     staff_only: ["/accounts/*"],
+    never_changes: [
+      ([client], "select * from country order by code"),
+      ([client], "select * from rule order by country, name"),
+    ],
     refused: [(client, "PUT DELETE /countries/*")],
   }
 }
