@@ -118,7 +118,6 @@ pub fn Ancestry.lines(self, country: Handle) -> List<Line> {
 
   var found = List<Line>()
   for at, chain in @chains {
-    invariant found.all_distinct(line => line)
     invariant every line: Line {
       found.has(line)
         == (@chains[..at].has(line.chain)

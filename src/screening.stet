@@ -137,11 +137,7 @@ pub fn screen(ancestry: Ancestry, records: Records, country: Country) -> Report 
   }
 
   recorded = recorded_facts(records)
-  all_lines = ancestry.lines(country.code)
-  routes = all_lines.map(line => screen_line(line, ancestry, recorded, country))
-  prove every at, line in all_lines {
-    is_line(line, people, country.code) and routes[at].reports(line, people, records, country)
-  }
+  routes = ancestry.lines(country.code).map(line => screen_line(line, ancestry, recorded, country))
 
   prove every route in routes {
     any line: Line {

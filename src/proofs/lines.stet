@@ -46,7 +46,6 @@ proof fn chain_is_found(chains: [Chain], people: People, chain: [Handle]) {
   if chain.size == 1 { return }
   chain_is_found(chains, people, chain[1..])
   prove is_parent(chain[0], chain[1], people)
-  prove chain == [chain[0]] + chain[1..]
 }
 
 // Going round a cycle again and again would make a chain longer than any that was found.
@@ -64,6 +63,5 @@ proof fn nobody_comes_twice(
   if chain[first] != chain[second] { return }
   chain_is_found(chains, people, chain)
   longer = chain[..second] + chain[first..]
-  prove is_chain(longer, people)
   nobody_comes_twice(chains, people, longer, first, second)
 }

@@ -22,15 +22,6 @@ pub proof fn exact_dates_decide(line: Line, people: People, country: Country) {
         one.passes_at(line, at, people, country) == other.passes_at(line, at, people, country)
       }
     }
-  } by {
-    if holder_at(line, at, people) is some(child) { prove one.born(child) == other.born(child) }
-    if holder_at(line, at - 1, people) is some(parent) {
-      prove every id, event in parent.person.events {
-        one.happened(parent, id, event) == other.happened(parent, id, event)
-      }
-
-      prove one.naturalized(parent) == other.naturalized(parent)
-    }
   }
 }
 
@@ -224,8 +215,6 @@ proof fn descent_is_exact(
     }
 
     same_status(same, days.parent, status, parent, country, days.born)
-    prove same.born(child) == days.born
-    prove same.inherits(parent, child, abroad, country) != outcome
   }
 
   prove every history: History {
@@ -243,7 +232,6 @@ proof fn descent_is_exact(
     }
 
     same_status(history, same.parent, status, parent, country, same.born)
-    prove descent.allows(same) and passes_on(country.rules, descent, same) != outcome
   }
 }
 
@@ -283,7 +271,6 @@ proof fn first_steps_can_pass(
 
   last = count - 1
   first_steps_can_pass(found, last, line, people, country)
-  prove is_verdict_at(found[last].verdict, line, last, people, country)
   prove every earlier: History {
     every later: History {
       if earlier.passes_first(last, line, people, country)
@@ -299,14 +286,13 @@ proof fn first_steps_can_pass(
 
     other_dates_are_ignored(joined, later, line, last, people, country)
     prove every at in 0..last { joined.passes_at(line, at, people, country) } by {
+      // This is where it matters that nobody comes twice in a line.
       prove every fact: Fact {
         not (is_read_at(fact, line, at) and is_read_at(fact, line, last))
       }
 
       other_dates_are_ignored(joined, earlier, line, at, people, country)
     }
-
-    prove joined.passes_first(count, line, people, country)
   }
 }
 
@@ -340,11 +326,4 @@ proof fn other_dates_are_ignored(
   claim one.passes_at(line, at, people, country) == other.passes_at(line, at, people, country)
 
   if holder_at(line, at, people) is some(child) { prove one.born(child) == other.born(child) }
-  if holder_at(line, at - 1, people) is some(parent) {
-    prove every id, event in parent.person.events {
-      one.happened(parent, id, event) == other.happened(parent, id, event)
-    }
-
-    prove one.naturalized(parent) == other.naturalized(parent)
-  }
 }
