@@ -45,6 +45,7 @@
 - Routes that lack the fewest documents come first, and then those from the nearer ancestor.
 - A family is refused if someone is their own ancestor, has two birth mothers or fathers, or has a
   date that's certainly in the future, before their birth or not after their parent's birth.
+- Cases are numbered in order across all clients, so a client can tell roughly how many there are.
 - The limits are 30 rules for a country, 100 cases for an account, and 6 parents and 10 events for a
   person. A case has up to 200 people, 1000 records, 12 generations above the applicant and 500
   lines, counting each way up to an ancestor once, and once more for each of their naturalizations.

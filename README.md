@@ -80,23 +80,37 @@ A list has `items`, and a `next` to pass as `?after=`. Opening a case can be ret
   `lost_by_renunciation`.
 
 ## What's proved, and what's tested
-Proved, for all rules and dates:
-- A step is judged by the rule in force on the child's birth date and the parent's status on that
-  day. It passes exactly when it would on every combination of its possible dates, and breaks
-  exactly when it would on none. So a step with exact dates is never undetermined, and a loss after
-  the birth never spoils one that passes.
-- Every birth or naturalization in the country, of every ancestor, starts a line for each way down
-  to the applicant.
-- A line holds exactly when all of its steps pass, and a broken one shows its first break. The
-  report holds exactly when some line does, and is broken only when all are.
+Proved of the report that `screen` returns, for all families, records and rules:
+- There's one route for each birth or naturalization in the country, of the applicant or an
+  ancestor, and each way down to the applicant. There's one for each branch with neither, and there
+  are no others.
+- A line has a step for each parent and child, which shows those two and the child's birth date.
+  It's judged by the rule in force on that date, and the parent's status on that day.
+- A line holds exactly when it would on every combination of its people's possible dates, and is
+  broken exactly when it would on none. The same goes for each step. So a family whose dates are all
+  exact has no undetermined line.
+- A broken line is shown as far as the first step that can't pass, and any other is shown whole.
+- The report holds exactly when some line does, and is broken exactly when all are. Each route is
+  listed under its outcome, which no record changes.
 - Of the documents that a line rests on, it asks for just those that aren't on record, unless it's
-  broken. The report asks for all that its lines do.
+  broken. The report asks for just those that its lines do.
+
+Where the proofs stop:
+- What a line means is written in src/history.stet, and what it rests on in src/screening.stet. Those
+  follow NOTES.md's reading of the spec, in which each uncertain date is independent of the others.
+- They start from a family that has been loaded and accepted, and end before the report is written
+  as JSON. They don't say that a screening finishes without a panic.
 
 Only tested:
-- Reading a step's facts out of the family (which events are losses, and how many generations were
-  born abroad), working out an age, putting the verdicts in the report, and the dates to confirm.
-  Random families are compared with a model that tries every date.
-- The reasons given for a verdict, which documents a line rests on and which are on record, reading
-  dates, and which families are refused.
-- Storage, retries, changes made at the same time, that clients are kept apart, and that only
-  advisers change the rules. test/largest.py sends the largest rule set and case that are allowed.
+- The reasons given for a verdict, whether each is certain, the rules that are named, the dates to
+  confirm (that they're enough, and that each matters), and the order of the routes. Random families'
+  reports are compared with a model that tries every date.
+- Reading dates, and which families are accepted or refused.
+- Storage, retries, changes made at the same time, and that the reply is `screen`'s report.
+- That only a case's owner changes it, that no reply to another client depends on who is in it, and
+  that only advisers change the rules.
+- That no request makes the server fail. A search sends generated ones, and test/largest.py sends
+  the largest rule set and case that are allowed.
+
+Checked at run time: a family is checked whole before each save, and a rule set has to cover every
+day once whenever it's entered or loaded.
