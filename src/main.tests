@@ -158,6 +158,16 @@ test "a family that can't be true is refused, with the field at fault" {
   })
 }
 
+test "a grandfather can't be born after his grandchild, however vague the birth between them" {
+  with_server(() => {
+    var family = only_applicant("1950")
+    add_parent(edit family, applicant, :father, "dad", "1900/1990")
+    add_parent(edit family, "dad", :father, "grandpa", "1980", "arvenia")
+    reply = add_account("ann").post("/cases", json.encode(family))
+    expect reply.status() == 422 and reply.text_at("code") == "parent_not_older"
+  })
+}
+
 test "an account's cases stop at the quota" {
   with_server(() => {
     ann = add_account("ann")
