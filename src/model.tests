@@ -4,7 +4,7 @@ import json
 import random { Rng }
 import time { Date }
 import ./dates { Day, Span }
-import ./family { Event, EventKind, Fact, Family, Parentage, Person, Record }
+import ./family { Event, EventKind, Fact, Family, Parentage, Person, Record, Refusal }
 import ./law { Country, LossCause, ParentRole, Rule }
 import ./lines { Ancestry }
 import ./names { Handle }
@@ -220,6 +220,19 @@ fn settled(family: Family, is_chosen: fn(Fact) -> Bool) -> List<Family> {
   families
 }
 
+// Whether a family's exact dates could be true together.
+fn is_in_order(family: Family, today: Day) -> Bool {
+  dated_facts(family).all(((fact, date)) => {
+    person = family.people[fact.person]
+    person.born.first <= date.first <= today
+      and person.parents.all((parent, _) => family.people[parent].born.first < person.born.first)
+  })
+}
+
+fn possible_families(family: Family, today: Day) -> List<Family> {
+  settled(family, _ => true).filter(exact => is_in_order(exact, today))
+}
+
 // One combination of dates.
 data Trial {
   // No date changes which claims there are, or their order.
@@ -409,6 +422,30 @@ fn random_pair(edit rng: Rng) -> Family {
   Family { people: Map.of_pairs([("applicant", child), ("b", parent)]) }
 }
 
+// Three generations whose dates overlap each other's and today, so that few orders are possible.
+fn crowded_family(edit rng: Rng, today: Day) -> Family {
+  ids: List<Handle> = ["applicant", "b", "c"]
+  var people = List<(Handle, Person)>()
+  for at, id in ids {
+    born = some_days(edit rng, today - 4 - at, 3)
+    var person = Person { name: id, born, born_in: some_country(edit rng) }
+    if ids.get(at + 1) is some(parent) {
+      adopted = if rng.below(4) == 0 { some_days(edit rng, born.first - 1, 5) } else { none }
+      person.parents[parent] = Parentage { role: ParentRole.all[rng.below(2)], adopted }
+    }
+
+    if rng.below(2) == 0 {
+      (kind, country) = (EventKind.all[rng.below(2)], some_country(edit rng))
+      person.events["event"] = Event { kind, country, date: some_days(edit rng, born.first - 1, 5) }
+    }
+
+    people.push((id, person))
+  }
+
+  rng.shuffle(edit people)
+  Family { people: Map.of_pairs(people) }
+}
+
 // ## The comparison
 
 fn screened(family: Family, country: Country) -> Report {
@@ -474,6 +511,18 @@ test "confirming the listed dates decides a line" (seed: u32) {
     for confirmed in settled(family, fact => listed.has(fact)) {
       expect screened(confirmed, country).undetermined
         .all(other => name_of(other) != name_of(route))
+    }
+  }
+}
+
+test "a family is accepted just if some choice of its dates is in order" (seed: u32) {
+  var rng = random.new(seed)
+  for _ in 0..10 {
+    family = crowded_family(edit rng, today: 0)
+    if possible_families(family, today: 0).is_empty() {
+      expect family.check(today: 0) fails Refusal { .. }
+    } else {
+      family.check(today: 0)
     }
   }
 }
