@@ -43,8 +43,9 @@
 - A record is the client's word that they hold a document. Nothing is uploaded or verified, and a
   record stays when its date is corrected. A change that removes its event or adoption is refused.
 - Routes that lack the fewest documents come first, and then those from the nearer ancestor.
-- A family is refused if someone is their own ancestor, has two birth mothers or fathers, or has a
-  date that's certainly in the future, before their birth or not after their parent's birth.
+- A family is refused if someone is their own ancestor or has two birth mothers or fathers, or if no
+  choice of its dates is in order: each parent born before their child, nothing in a life before its
+  birth, and nothing after today. Where several dates clash, the refusal names one link among them.
 - Cases are numbered in order across all clients, so a client can tell roughly how many there are.
 - The limits are 30 rules for a country, 100 cases for an account, and 6 parents and 10 events for a
   person. A case has up to 200 people, 1000 records, 12 generations above the applicant and 500

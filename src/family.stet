@@ -1,4 +1,6 @@
 // What a client says about their family, and whether it could be true.
+part chronology
+
 import json { Json }
 import sql { Row }
 import ./dates { Day, Span }
@@ -118,30 +120,25 @@ pub table Flaw         | message: Literal {
 // The field is the flaw's path in the family's JSON.
 pub data Refusal { flaw: Flaw, field: Text }
 
-// Fails with a Refusal. An uncertain date is only refused if none of its days is possible.
+// Fails with a Refusal. Uncertain dates are only refused if no choice of their days is in order.
 pub fn Family.check(self, today: Day) {
   if @people.size > max_people { fail Refusal { flaw: :too_many_people, field: "people" } }
   if @records.size > max_records { fail Refusal { flaw: :too_many_records, field: "records" } }
   if not @people.has(applicant) { fail Refusal { flaw: :no_applicant, field: "people" } }
 
   for id, person in @people {
-    if person.born.first > today { fail Refusal { flaw: :in_future, field: "people.{id}.born" } }
     if @is_own_ancestor(id) {
       fail Refusal { flaw: :own_ancestor, field: "people.{id}.parents" }
     }
 
     for parent, parentage in person.parents {
-      if @flaw_in_parentage(person, parent, parentage, today) is some(flaw) {
+      if @flaw_in_parentage(person, parent, parentage) is some(flaw) {
         fail Refusal { flaw, field: "people.{id}.parents.{parent}" }
       }
     }
-
-    for name, event in person.events {
-      if person.flaw_in_date(event.date, today) is some(flaw) {
-        fail Refusal { flaw, field: "people.{id}.events.{name}" }
-      }
-    }
   }
+
+  _ = possible_births(@people, today)
 
   for id, record in @records {
     if @date_of(record.proves) is none {
@@ -150,34 +147,16 @@ pub fn Family.check(self, today: Day) {
   }
 }
 
-fn Family.flaw_in_parentage(
-  self,
-  child: Person,
-  id: Handle,
-  parentage: Parentage,
-  today: Day,
-) -> Flaw? {
-  parent = @people.get(id) else return :unknown_parent
-  if parent.born.first >= child.born.last { return :parent_not_older }
-  if parentage.adopted is some(date) { return child.flaw_in_date(date, today) }
-  if child.parents.count((_, other) => other == parentage) > 1 {
+fn Family.flaw_in_parentage(self, child: Person, id: Handle, parentage: Parentage) -> Flaw? {
+  if not @people.has(id) { return :unknown_parent }
+  if parentage.adopted is none and child.parents.count((_, other) => other == parentage) > 1 {
     :second_birth_parent
   } else {
     none
   }
 }
 
-fn Person.flaw_in_date(self, date: Span, today: Day) -> Flaw? {
-  if date.last < @born.first {
-    :before_birth
-  } else if date.first > today {
-    :in_future
-  } else {
-    none
-  }
-}
-
-// The order of births doesn't rule this out, since uncertain dates may overlap.
+// The order of births rules this out too, but would take a pass for each day of their ranges.
 fn Family.is_own_ancestor(self, id: Handle) -> Bool {
   var seen = Set<Str>(), waiting: List<Str> = [id]
   while waiting.pop() is some(next) {

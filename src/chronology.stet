@@ -1,0 +1,68 @@
+// The order that a family's dates have to come in. A parent is born before their child, nothing
+// happens to someone before their birth, and nothing has happened after today.
+part of family
+
+type Births = Map<Handle, Span>
+
+// The days on which each person could have been born, given all of the family's dates. It fails
+// with a Refusal if someone has none.
+fn possible_births(people: People, today: Day) -> Births {
+  var births: Births = Map()
+  for id, person in people { births[id] = person.own_birth_days(id, today) }
+
+  // Each pass carries a bound at least one generation further up or down.
+  var is_settled = false
+  while not is_settled {
+    is_settled = true
+    for id, person in people {
+      for parent, _ in person.parents {
+        (older, younger) = (births[parent], births[id])
+        if older.first < younger.first and older.last < younger.last { continue }
+        if older.first >= younger.last {
+          fail Refusal { flaw: :parent_not_older, field: "people.{id}.parents.{parent}" }
+        }
+
+        births[parent] = Span { first: older.first, last: min(older.last, younger.last - 1) }
+        births[id] = Span { first: max(younger.first, older.first + 1), last: younger.last }
+        is_settled = false
+      }
+    }
+  }
+
+  births
+}
+
+// The days of their birth's range that today, their adoptions and their events allow.
+fn Person.own_birth_days(self, id: Handle, today: Day) -> Span {
+  if @born.first > today { fail Refusal { flaw: :in_future, field: "people.{id}.born" } }
+
+  var last = min(@born.last, today)
+  for parent, parentage in @parents {
+    adopted = parentage.adopted else continue
+    if @flaw_in_date(adopted, today) is some(flaw) {
+      fail Refusal { flaw, field: "people.{id}.parents.{parent}" }
+    }
+
+    last = min(last, adopted.last)
+  }
+
+  for name, event in @events {
+    if @flaw_in_date(event.date, today) is some(flaw) {
+      fail Refusal { flaw, field: "people.{id}.events.{name}" }
+    }
+
+    last = min(last, event.date.last)
+  }
+
+  Span { first: @born.first, last }
+}
+
+fn Person.flaw_in_date(self, date: Span, today: Day) -> Flaw? {
+  if date.last < @born.first {
+    :before_birth
+  } else if date.first > today {
+    :in_future
+  } else {
+    none
+  }
+}
