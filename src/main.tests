@@ -292,6 +292,32 @@ test "a birth date isn't to be confirmed if none of its days changes the answer"
   })
 }
 
+fn outcome_in_arvenia(family: Family) -> Text {
+  ann = add_account("ann")
+  ann.get("{open_case(ann, family)}/screenings/arvenia").text_at("outcome")
+}
+
+test "days that can't be the true ones don't leave a line undetermined" {
+  with_server(() => {
+    // A foreign oath was a loss until 1992, before she was born.
+    var sworn = only_applicant("1995-03-01", "ca")
+    add_parent(edit sworn, applicant, :mother, "mom", "1960", "arvenia")
+    naturalize(edit sworn, applicant, "us", "1990/1999")
+    expect outcome_in_arvenia(sworn) == "holds"
+
+    // A birth there was enough until 1992, and her father was born before she was.
+    var native = only_applicant("1990-03-01")
+    add_parent(edit native, applicant, :father, "dad", "1900/1999", "arvenia")
+    expect outcome_in_arvenia(native) == "holds"
+
+    // Mothers have passed it on since 1948, before her grandmother was born.
+    var maternal = only_applicant("2000")
+    add_parent(edit maternal, applicant, :mother, "mom", "1900/1999")
+    add_parent(edit maternal, "mom", :mother, "grandma", "1950", "arvenia")
+    expect outcome_in_arvenia(maternal) == "holds"
+  })
+}
+
 test "a screening follows the adviser's latest rules" {
   with_server(() => {
     ann = add_account("ann")
