@@ -1,5 +1,6 @@
 // These tests run the real server beside an empty database, on a simulated network and clock.
 import json
+import random
 import tasks
 import server/access_test { Customer }
 import server/db { Schema }
@@ -10,11 +11,12 @@ import server/two_worlds
 import ./family { Event, Fact, Family, Person, Record, adoption_of, applicant, event_of }
 import ./law { Country, Rule, Rules }
 import ./lines { Ancestry }
+import ./model
 import ./names { Handle }
 import ./samples {
-  add_parent, generous, link, naturalize, only_applicant, sample_law, span, veldra,
+  add_parent, day, generous, link, naturalize, only_applicant, sample_law, span, veldra,
 }
-import ./screening
+import ./screening { Report }
 import ./serving { add_account, admin, open_case, server_keys, with_token }
 
 with scenarios
@@ -315,6 +317,26 @@ test "days that can't be the true ones don't leave a line undetermined" {
     add_parent(edit maternal, applicant, :mother, "mom", "1900/1999")
     add_parent(edit maternal, "mom", :mother, "grandma", "1950", "arvenia")
     expect outcome_in_arvenia(maternal) == "holds"
+  })
+}
+
+test "each step is judged on just the days that it could have been" (seed: u32) {
+  with_server(() => {
+    var rng = random.new(seed)
+    (ann, today) = (add_account("ann"), day("2027-03-01"))
+    rules = model.random_country(edit rng, from: today - 12).rules
+    expect admin().put("/countries/veldra", rule_set(rules)).status() == 204
+
+    for _ in 0..5 {
+      family = model.crowded_family(edit rng, today)
+      if model.possible_families(family, today).is_empty() {
+        expect ann.post("/cases", json.encode(family)).status() == 422
+        continue
+      }
+
+      report = json.decode<Report>(ann.get("{open_case(ann, family)}/screenings/veldra").body)
+      expect model.reported_verdicts(report) == model.possible_verdicts(family, rules, today)
+    }
   })
 }
 

@@ -9,6 +9,7 @@ import ./law { Country, LossCause, ParentRole, Rule }
 import ./lines { Ancestry }
 import ./names { Handle }
 import ./screening { Report, Route }
+import ./steps { Verdict }
 import ./transmission { Explanation, Step }
 
 // ## The model, for a family whose dates are all exact
@@ -229,8 +230,24 @@ fn is_in_order(family: Family, today: Day) -> Bool {
   })
 }
 
-fn possible_families(family: Family, today: Day) -> List<Family> {
+pub fn possible_families(family: Family, today: Day) -> List<Family> {
   settled(family, _ => true).filter(exact => is_in_order(exact, today))
+}
+
+// Each line's verdicts as far as its break, over just the combinations that are in order.
+pub fn possible_verdicts(family: Family, rules: [Rule], today: Day) -> Map<Text, List<Verdict>> {
+  trials = possible_families(family, today).map(exact => applicant_claims(exact, rules))
+  var found = Map<Text, List<Verdict>>()
+  for which, sample in trials[0] {
+    var verdicts = List.filled_by(sample.steps.size, at => {
+      merged_step(trials.map(claims => claims[which].steps[at]), family).verdict
+    })
+
+    if verdicts.find(:breaks) is some(at) { verdicts.truncate(at + 1) }
+    found[name_of_line(sample.line, sample.steps)] = verdicts
+  }
+
+  found
 }
 
 // One combination of dates.
@@ -337,10 +354,10 @@ fn some_country(edit rng: Rng) -> Handle {
   if rng.below(2) == 0 { "veldra" } else { "us" }
 }
 
-fn random_country(edit rng: Rng) -> Country {
+pub fn random_country(edit rng: Rng, from: Int = 0) -> Country {
   rules = List.filled_by(1 + rng.below(4), at => Rule {
     name: "rule-{at}",
-    starts_on: if at == 0 { none } else { Date.from_day_number(at * 4 + rng.below(4)) },
+    starts_on: if at == 0 { none } else { Date.from_day_number(from + at * 4 + rng.below(4)) },
     birthright: rng.below(4) > 0,
     passes_through: Set.of(ParentRole.all.filter(_ => rng.below(6) > 0)),
     adopted_before_age: if rng.below(4) > 0 { 1 } else { none },
@@ -423,7 +440,7 @@ fn random_pair(edit rng: Rng) -> Family {
 }
 
 // Three generations whose dates overlap each other's and today, so that few orders are possible.
-fn crowded_family(edit rng: Rng, today: Day) -> Family {
+pub fn crowded_family(edit rng: Rng, today: Day) -> Family {
   ids: List<Handle> = ["applicant", "b", "c"]
   var people = List<(Handle, Person)>()
   for at, id in ids {
@@ -452,8 +469,18 @@ fn screened(family: Family, country: Country) -> Report {
   screening.screen(Ancestry(family), family.records, country)
 }
 
-fn name_of(route: Route) -> Text {
-  "{route.steps.first()?.event else "birth"} {route.line.join(" ")}"
+fn name_of(route: Route) -> Text { name_of_line(route.line, route.steps) }
+
+fn name_of_line(line: [Handle], steps: [Step]) -> Text {
+  "{steps.first()?.event else "birth"} {line.join(" ")}"
+}
+
+pub fn reported_verdicts(report: Report) -> Map<Text, List<Verdict>> {
+  Map.of(report.promising + report.undetermined + report.broken, route => {
+    var verdicts = route.steps.map(step => step.verdict)
+    if route.breaks_at is some(step) { verdicts.push(step.verdict) }
+    (name_of(route), verdicts)
+  })
 }
 
 fn name_of_obstacle(obstacle: Explanation) -> Text { "{obstacle.reason} {obstacle.event else "-"}" }
