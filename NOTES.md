@@ -26,8 +26,8 @@
   without one, so a rule set whose first rule has no `birthright` helps only the naturalized.
 - A branch with neither is reported once, from its furthest known ancestor, as broken.
 - The applicant's own birth or naturalization starts a line too, and their own loss breaks one.
-- Each uncertain date may be any day of its range, whatever the others are. So a line can be
-  undetermined because of an impossible order, such as an oath before a birth, if the ranges overlap.
+- Before a screening, each range loses the days that can't be in order (below) with the case's other
+  dates and today. The report shows what's left, and the case keeps the range that was given.
 - A step asks to confirm just the dates that matter. One matters if changing it alone can change the
   step's verdict, on some choice of the others. A step before a line's break still lists its own.
 - An event counts from the start of its day, so it affects a child born on that day. A naturalization
@@ -46,6 +46,8 @@
 - A family is refused if someone is their own ancestor or has two birth mothers or fathers, or if no
   choice of its dates is in order: each parent born before their child, nothing in a life before its
   birth, and nothing after today. Where several dates clash, the refusal names one link among them.
+- A saved case whose dates clash can be read, but its screenings get that refusal, and so does any
+  change that leaves a clash. If no one change mends it, it has to be opened afresh.
 - Cases are numbered in order across all clients, so a client can tell roughly how many there are.
 - The limits are 30 rules for a country, 100 cases for an account, and 6 parents and 10 events for a
   person. A case has up to 200 people, 1000 records, 12 generations above the applicant and 500

@@ -9,7 +9,7 @@ import server/row
 import server/verbs { Verbs }
 import ./access
 import ./countries
-import ./family { Family, Person, Record }
+import ./family { Family, Person, Record, narrowed }
 import ./family_store
 import ./lines { Ancestry }
 import ./names { Handle }
@@ -76,8 +76,14 @@ fn screen_case(
     )
   })
 
+  today = family_store.today()
   http.json(200, request.compute(() => {
-    ancestry = Ancestry(family) catch _ { panic("a family is only saved if it can be screened") }
+    // The database may hold a case from a version that only compared two dates at a time.
+    people = narrowed(family.people, today) catch refusal { fail family_store.refused(refusal) }
+    ancestry = Ancestry(Family { people }) catch _ {
+      panic("a family is only saved if it can be screened")
+    }
+
     json.encode(screening.screen(ancestry, family.records, law))
   }))
 }

@@ -2,6 +2,29 @@
 // happens to someone before their birth, and nothing has happened after today.
 part of family
 
+// Drops the days of each date that can't be the true one. It fails with a Refusal if that's all of
+// them. Every parent must be among the people, and nobody their own ancestor.
+pub fn narrowed(people: People, today: Day) -> People {
+  births = possible_births(people, today)
+  var found = copy people
+  for id, edit person in found { person.narrow(births[id], today) }
+
+  found
+}
+
+fn Person.narrow(edit self, born: Span, today: Day) {
+  @born = born
+  for _, edit event in @events { event.date = in_lifetime(event.date, born, today) }
+
+  for _, edit parentage in @parents {
+    if parentage.adopted is some(date) { parentage.adopted = in_lifetime(date, born, today) }
+  }
+}
+
+fn in_lifetime(date: Span, born: Span, today: Day) -> Span {
+  Span { first: max(date.first, born.first), last: min(date.last, today) }
+}
+
 type Births = Map<Handle, Span>
 
 // The days on which each person could have been born, given all of the family's dates. It fails

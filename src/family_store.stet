@@ -4,8 +4,8 @@ import sql { Row }
 import time
 import server/db { Tx }
 import ./access { FamilyRows, OwnFamily }
-import ./dates { Span }
-import ./family { Event, Family, Parentage, Person, Record }
+import ./dates { Day, Span }
+import ./family { Event, Family, Parentage, Person, Record, Refusal }
 import ./lines { Ancestry }
 import ./names { Handle, Name }
 
@@ -57,15 +57,20 @@ pub fn change(edit tx: Tx, rows: OwnFamily, apply: fn(edit Family) fails error.E
 }
 
 fn check(family: Family) {
-  // It's the latest date anywhere, so that today is never in the future for a client abroad.
-  today = time.date(Clock.now() + 14h).day_number()
   {
-    family.check(today)
+    family.check(today())
     _ = Ancestry(family)
   } catch refusal {
-    reason = error.new(422, "{refusal.flaw.message}", code: "{refusal.flaw}")
-    fail error.with_field(reason, refusal.field)
+    fail refused(refusal)
   }
+}
+
+// It's the latest date anywhere, so that today is never in the future for a client abroad.
+pub fn today() -> Day { time.date(Clock.now() + 14h).day_number() }
+
+pub fn refused(refusal: Refusal) -> error.Error {
+  reason = error.new(422, "{refusal.flaw.message}", code: "{refusal.flaw}")
+  error.with_field(reason, refusal.field)
 }
 
 fn insert(edit tx: Tx, rows: OwnFamily, family: Family) {

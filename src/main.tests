@@ -1,6 +1,7 @@
 // These tests run the real server beside an empty database, on a simulated network and clock.
 import json
 import random
+import sql
 import tasks
 import server/access_test { Customer }
 import server/db { Schema }
@@ -337,6 +338,29 @@ test "each step is judged on just the days that it could have been" (seed: u32) 
       report = json.decode<Report>(ann.get("{open_case(ann, family)}/screenings/veldra").body)
       expect model.reported_verdicts(report) == model.possible_verdicts(family, rules, today)
     }
+  })
+}
+
+test "a saved case whose dates clash gets no report until it's corrected" {
+  inserts: List<Sql> = [
+    "insert into client_case (client_id, opened_at) values (1, now())",
+    """
+      insert into person values (1, 'applicant', 'Ann', '1950', 'us'),
+        (1, 'dad', 'Leo', '1900/1990', 'us'), (1, 'grandpa', 'Otto', '1980', 'arvenia')
+      """,
+    "insert into parentage values (1, 'applicant', 'dad', 'father'), (1, 'dad', 'grandpa', 'father')",
+  ]
+  test_db.run(main, database.Migrations.steps, inserts: inserts, () => {
+    reply = admin().get("/cases/1/screenings/arvenia")
+    expect reply.status() == 422 and reply.text_at("field") == "people.dad.parents.grandpa"
+
+    otto = `{"name":"Otto","born":"1880","born_in":"arvenia"}`
+    expect admin().put("/cases/1/people/grandpa", otto).status() == 204
+
+    // The report has the days that are possible, and the case keeps those that were given.
+    report = admin().get("/cases/1/screenings/arvenia")
+    expect report.text_at("promising.0.steps.1.date") == "1900-01-01/1950-12-30"
+    expect admin().get("/cases/1").text_at("people.dad.born") == "1900/1990"
   })
 }
 
