@@ -10,12 +10,16 @@
   adoption. Here that day only decides whether the child was young enough.
 - **Can two undetermined lines make a sure claim?** If one line holds for the early dates of a range
   and another for the late ones, each is undetermined, and so is the screening as a whole.
+- **Is a line broken if no one step is?** Two steps may each be able to pass, but only together if a
+  child was born before their parent. In Arvenia, take a father born `1920/1950` to an Arvenian
+  mother, his foreign oath on `1948-01-01`, and his child born `1945/1970`. We call that undetermined
+  and ask for both births. Calling it broken would need a break that names two steps.
 
 ## What must always hold
 1. Each step is judged by the rule in force on the child's birth date, and by the parent's status on
    that day. What the parent did afterward never takes a claim away.
 2. I'm never told that a line holds, or that it's broken, if an uncertain date could make that
-   wrong. And a date that can't change the outcome never leaves me without an answer.
+   wrong. And no step is left undetermined by a date that can't change its verdict.
 3. One broken line never cancels another that holds, and no line of my ancestry is left out.
 4. A broken line shows where it breaks, and why.
 5. I'm told of every document that a live line still lacks. A missing document never breaks a line.

@@ -62,7 +62,8 @@ A list has `items`, and a `next` to pass as `?after=`. Opening a case can be ret
 
 - **A handle** names a country, a rule, a person, an event or a record, in up to 40 of `a-z`, `0-9`
   and `-`. The person called `applicant` is the one who's screened.
-- **A date** in a case is `1921-03-04`, `1921-03`, `1921` or a range such as `1919/1923-06`.
+- **A date** in a case is `1921-03-04`, `1921-03`, `1921` or a range such as `1919/1923-06`. A report
+  shows just the part of it that the family's other dates, and today's, leave possible.
 - **A rule** is in force from `starts_on` until the next one starts, and the first has no start.
   `birthright` says whether a birth in the country is enough. Without `adopted_before_age`, nothing
   passes by adoption, and without `max_generations_abroad`, there's no limit.
@@ -80,13 +81,19 @@ A list has `items`, and a `next` to pass as `?after=`. Opening a case can be ret
   `lost_by_renunciation`.
 
 ## What's proved, and what's tested
+A screening first narrows each range of dates, and then judges each line on the ranges that are left.
+
+Proved of the narrowing:
+- No choice of days that's in order is dropped, and no family that has one is refused for its dates.
+- No range gains a day, and nothing else about the people changes.
+
 Proved of the report that `screen` returns, for all families, records and rules:
 - There's one route for each birth or naturalization in the country, of the applicant or an
   ancestor, and each way down to the applicant. There's one for each branch with neither, and there
   are no others.
 - A line has a step for each parent and child, which shows those two and the child's birth date.
   It's judged by the rule in force on that date, and the parent's status on that day.
-- A line holds exactly when it would on every combination of its people's possible dates, and is
+- A line holds exactly when it would on every combination of days in its people's ranges, and is
   broken exactly when it would on none. The same goes for each step. So a family whose dates are all
   exact has no undetermined line.
 - A broken line is shown as far as the first step that can't pass, and any other is shown whole.
@@ -97,7 +104,9 @@ Proved of the report that `screen` returns, for all families, records and rules:
 
 Where the proofs stop:
 - What a line means is written in src/history.stet, and what it rests on in src/screening.stet. Those
-  follow NOTES.md's reading of the spec, in which each uncertain date is independent of the others.
+  follow NOTES.md's reading of the spec.
+- "Every combination" includes any that are still out of order, where narrowed ranges overlap. So
+  it isn't proved that an undetermined line could really go either way (see NOTES.md's questions).
 - They start from a family that has been loaded and accepted, and end before the report is written
   as JSON. They don't say that a screening finishes without a panic.
 
@@ -105,8 +114,11 @@ Only tested:
 - The reasons given for a verdict, whether each is certain, the rules that are named, the dates to
   confirm (that they're enough, and that each matters), and the order of the routes. Random families'
   reports are compared with a model that tries every date.
-- Reading dates, and which families are accepted or refused.
-- Storage, retries, changes made at the same time, and that the reply is `screen`'s report.
+- That narrowing drops enough: a family with no choice of days in order is refused, and no step is
+  undetermined because of days that aren't in order. Both are compared with the model.
+- Reading dates, and the other reasons for which a family is refused.
+- Storage, retries, changes made at the same time, and that the reply is `screen`'s report on the
+  narrowed family.
 - That only a case's owner changes it, that no reply to another client depends on who is in it, and
   that only advisers change the rules.
 - That no request makes the server fail. A search sends generated ones, and test/largest.py sends

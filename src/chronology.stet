@@ -5,6 +5,17 @@ part of family
 // Drops the days of each date that can't be the true one. It fails with a Refusal if that's all of
 // them. Every parent must be among the people, and nobody their own ancestor.
 pub fn narrowed(people: People, today: Day) -> People {
+  // No choice of days that could be true is dropped or refused.
+  claim every dating: Dating {
+    if dating.fits(people, today) { succeeds and dating.fits(result, today) }
+  }
+
+  // Nothing else changes.
+  claim if succeeds {
+    (every id, _ in people { result.has(id) })
+      and every id, person in result { people.get(id) is some(given) and person.narrows(given) }
+  }
+
   births = possible_births(people, today)
   var found = copy people
   for id, edit person in found { person.narrow(births[id], today) }
@@ -13,6 +24,15 @@ pub fn narrowed(people: People, today: Day) -> People {
 }
 
 fn Person.narrow(edit self, born: Span, today: Day) {
+  claim if is_within(born, old @born) { @narrows(old self) }
+  claim every dating: Dating {
+    every id: Handle {
+      if dating.fits_life(id, old self, today) and born.has(dating.day_of(birth_of(id))) {
+        dating.fits_life(id, self, today)
+      }
+    }
+  }
+
   @born = born
   for _, edit event in @events { event.date = in_lifetime(event.date, born, today) }
 
@@ -30,12 +50,20 @@ type Births = Map<Handle, Span>
 // The days on which each person could have been born, given all of the family's dates. It fails
 // with a Refusal if someone has none.
 fn possible_births(people: People, today: Day) -> Births {
+  claim every dating: Dating {
+    if dating.fits(people, today) { succeeds and dating.fits_births(result) }
+  }
+
+  claim if succeeds { narrows_births(result, people) }
+
   var births: Births = Map()
   for id, person in people { births[id] = person.own_birth_days(id, today) }
 
   // Each pass carries a bound at least one generation further up or down.
   var is_settled = false
   while not is_settled {
+    invariant narrows_births(births, people)
+
     is_settled = true
     for id, person in people {
       for parent, _ in person.parents {
@@ -57,6 +85,11 @@ fn possible_births(people: People, today: Day) -> Births {
 
 // The days of their birth's range that today, their adoptions and their events allow.
 fn Person.own_birth_days(self, id: Handle, today: Day) -> Span {
+  claim if succeeds { result.first == @born.first and result.last <= @born.last }
+  claim every dating: Dating {
+    if dating.fits_life(id, self, today) { succeeds and result.has(dating.day_of(birth_of(id))) }
+  }
+
   if @born.first > today { fail Refusal { flaw: :in_future, field: "people.{id}.born" } }
 
   var last = min(@born.last, today)
