@@ -171,6 +171,14 @@ test "a grandfather can't be born after his grandchild, however vague the birth 
   })
 }
 
+test "a name that the database can't hold is refused, with the field at fault" {
+  with_server(() => {
+    body = json.encode(small_family()).replace("Someone", `Some\u0000one`)
+    reply = add_account("ann").post("/cases", body)
+    expect reply.status() == 400 and reply.text_at("field") == "people.mom.name"
+  })
+}
+
 test "an account's cases stop at the quota" {
   with_server(() => {
     ann = add_account("ann")
