@@ -8,5 +8,7 @@ fn is_handle(text: Str) -> Bool {
   1 <= text.size <= 40 and text.bytes.all(byte => byte is 'a'..='z' | '0'..='9' | '-')
 }
 
-// A name for people to read.
-pub type Name = Text where 1 <= it.char_count() <= 200
+// A name for people to read. Postgres can't store a NUL.
+pub type Name = Text
+  where 1 <= it.char_count() <= 200 and not it.bytes.has(0),
+    "must be 1 to 200 characters, with no NUL"
