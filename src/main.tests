@@ -44,6 +44,23 @@ test "a new token takes the place of the old one" {
   })
 }
 
+test "a slow body doesn't keep a replaced token alive" {
+  with_server(() => {
+    ida = add_account("ida", "adviser").with_slow_body(20s)
+    body = `{"name":"eve","role":"adviser"}`
+    expect ida.post("/accounts", body).status() == 201
+
+    _ = tasks.map_index(2, at => if at == 0 {
+      expect ida.post("/accounts", body).status() == 503
+    } else {
+      scenarios.wait(1s)
+      expect admin().post("/accounts/2/token", "").status() == 201
+    })
+
+    expect admin().get("/accounts").int_at("items.size") == 3
+  })
+}
+
 fn rule_set(rules: [Rule]) -> Text {
   json.object().text("name", "Veldra").put("rules", rules).finish()
 }

@@ -4,7 +4,7 @@ import json
 import random { Rng }
 import time { Date }
 import ./dates { Day, Span }
-import ./family { Event, EventKind, Fact, Family, Parentage, Person, Record, Refusal }
+import ./family { Event, EventKind, Fact, Family, Parentage, Person, Record, Refusal, narrowed }
 import ./law { Country, LossCause, ParentRole, Rule }
 import ./lines { Ancestry }
 import ./names { Handle }
@@ -552,4 +552,26 @@ test "a family is accepted just if some choice of its dates is in order" (seed: 
       family.check(today: 0)
     }
   }
+}
+
+// The model can't try ranges this wide, so it takes the earliest or the latest day of every one.
+test "a family whose ranges reach the calendar's ends is screened" (seed: u32) {
+  var rng = random.new(seed)
+  country = random_country(edit rng)
+  var family = random_pair(edit rng)
+  for (fact, date) in dated_facts(family) {
+    first = if rng.below(2) == 0 { dates.first_day } else { date.first }
+    redate(edit family, fact, first, if rng.below(2) == 0 { dates.last_day } else { date.last })
+  }
+
+  family.people = narrowed(family.people, today: dates.last_day)
+  (outcome, is_earliest) = (screened(family, country).outcome, each(true, false))
+  for (fact, date) in dated_facts(family) {
+    day = if is_earliest { date.first } else { date.last }
+    redate(edit family, fact, day, day)
+  }
+
+  expect is_in_order(family, today: dates.last_day)
+  holds = modeled(family, country.rules).any(route => route.outcome == :holds)
+  expect outcome != if holds { :broken } else { :holds }
 }

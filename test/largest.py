@@ -80,6 +80,12 @@ def largest_family():
     return {"people": people, "records": {handle(f"record-{at}-"): record for at in range(1000)}}
 
 
+def longest_family():
+    """The applicant has 199 generations of descendants, so narrowing takes the most passes."""
+    names = ["applicant"] + [handle(f"heir-{at:03}-") for at in range(199)]
+    return {"people": {name: largest_person(names[:at][-6:]) for at, name in enumerate(names)}}
+
+
 def wait_until_up():
     for _ in range(300):
         try:
@@ -114,6 +120,10 @@ def run():
     call(client, "PUT", f"{case}/records/extra", 204, record)
     call(client, "DELETE", f"{case}/people/{record['proves']['person']}", 204)
     call(client, "DELETE", case, 204)
+
+    case = f"/cases/{call(client, 'POST', '/cases', 201, longest_family())['id']}"
+    [route] = call(client, "GET", f"{case}/screenings/{COUNTRY}", 200)["undetermined"]
+    assert route["steps"][0]["date"] == "0001-01-02/2020-06-14"  # It lost a day for each of them.
     call(ADMIN, "DELETE", f"/countries/{COUNTRY}", 204)
 
 
