@@ -14,6 +14,13 @@
   child was born before their parent. In Arvenia, take a father born `1920/1950` to an Arvenian
   mother, his foreign oath on `1948-01-01`, and his child born `1945/1970`. We call that undetermined
   and ask for both births. Calling it broken would need a break that names two steps.
+- **How far is an adviser trusted?** Any adviser reads every case, and can replace anyone's token but
+  the admin's. They're shown the new one, so they can act as that client and change or delete their
+  cases. The alternatives are to give each client one adviser, or to leave tokens to the admin.
+- **Is a document needed to show that nothing happened?** Someone with no events is taken never to
+  have naturalized or renounced, and we ask for no proof of that. Many real consulates do.
+- **Should a place be checked against a list?** Any handle is a country, so a birth in `arvenai`
+  counts as a birth abroad, with no warning. A list would have to include countries with no rules.
 
 ## What must always hold
 1. Each step is judged by the rule in force on the child's birth date, and by the parent's status on
@@ -45,7 +52,8 @@
 - A line rests on each birth and adoption along it, the naturalization that starts it, and each event
   of its people that some rule of the country treats as a loss.
 - A record is the client's word that they hold a document. Nothing is uploaded or verified, and a
-  record stays when its date is corrected. A change that removes its event or adoption is refused.
+  record stays when its date, its place or the person's parents are corrected. A change that removes
+  its event or adoption is refused.
 - Routes that lack the fewest documents come first, and then those from the nearer ancestor.
 - A family is refused if someone is their own ancestor or has two birth mothers or fathers, or if no
   choice of its dates is in order: each parent born before their child, nothing in a life before its
@@ -53,6 +61,9 @@
 - A saved case whose dates clash can be read, but its screenings get that refusal, and so does any
   change that leaves a clash. If no one change mends it, it has to be opened afresh.
 - Cases are numbered in order across all clients, so a client can tell roughly how many there are.
+- A replaced token starts no new request. One whose body is still on its way may be done if that
+  arrives within about three seconds, and otherwise gets 503.
+- There's no limit on a client's rate of requests, or on their idempotency keys, which last a day.
 - The limits are 30 rules for a country, 100 cases for an account, and 6 parents and 10 events for a
   person. A case has up to 200 people, 1000 records, 12 generations above the applicant and 500
   lines, counting each way up to an ancestor once, and once more for each of their naturalizations.
