@@ -324,6 +324,4 @@ proof fn other_dates_are_ignored(
   }
 
   claim one.passes_at(line, at, people, country) == other.passes_at(line, at, people, country)
-
-  if holder_at(line, at, people) is some(child) { prove one.born(child) == other.born(child) }
 }
