@@ -44,6 +44,25 @@ test "a new token takes the place of the old one" {
   })
 }
 
+test "only the admin replaces a token by its account's number" {
+  with_server(() => {
+    ann = add_account("ann")
+    (ida, joe) = (add_account("ida", "adviser"), add_account("joe", "adviser"))
+    path = open_case(ann, small_family())
+    for user in [ida, ann] {
+      for id in ["2", "4", "3", "1", "9999", "nobody"] {
+        expect user.post("/accounts/{id}/token", "").status() == 403
+      }
+    }
+
+    expect [ann, ida, joe, admin()].all(user => user.get(path).status() == 200)
+
+    reply = admin().post("/accounts/2/token", "")
+    expect reply.status() == 201 and ann.get(path).status() == 401
+    expect read_case(with_token("ann", reply.text_at("token")), path) == small_family()
+  })
+}
+
 test "a slow body doesn't keep a replaced token alive" {
   with_server(() => {
     ida = add_account("ida", "adviser").with_slow_body(20s)
