@@ -543,13 +543,18 @@ fn set_up_customer(name: Str) -> Customer {
   expect client.get("{path}/screenings/kestria").contains(father)
   expect admin().put("/countries/veldra", rule_set(sample_law())).status() == 204
 
+  // The admin, this client and a colleague all come before this adviser.
+  (_, adviser) = (add_account("colleague", "adviser"), add_account("adviser", "adviser"))
+  adviser_id = admin().get("/accounts").int_at("items.size")
   Customer {
     people: [client],
-    staff: [admin()],
+    staff: [admin(), adviser],
     staff_only: ["/accounts/*"],
     never_changes: [
       ([client], "select * from country order by code"),
       ([client], "select * from rule order by country, name"),
+      ([client], "select token_hash::text from account where name <> {name} order by id"),
+      ([adviser], "select token_hash::text from account where id < {adviser_id} order by id"),
     ],
     refused: [(client, "PUT DELETE /countries/*")],
   }
