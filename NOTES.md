@@ -14,9 +14,6 @@
   child was born before their parent. In Arvenia, take a father born `1920/1950` to an Arvenian
   mother, his foreign oath on `1948-01-01`, and his child born `1945/1970`. We call that undetermined
   and ask for both births. Calling it broken would need a break that names two steps.
-- **How far is an adviser trusted?** Any adviser reads every case, and can replace anyone's token but
-  the admin's. They're shown the new one, so they can act as that client and change or delete their
-  cases. The alternatives are to give each client one adviser, or to leave tokens to the admin.
 - **Is a document needed to show that nothing happened?** Someone with no events is taken never to
   have naturalized or renounced, and we ask for no proof of that. Many real consulates do.
 - **Should a place be checked against a list?** Any handle is a country, so a birth in `arvenai`

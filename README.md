@@ -11,8 +11,8 @@ kit/bin/with-database tmp/main
 ```
 That listens on 127.0.0.1:8080 (`HOST`, `PORT`), beside a development database. In production, run
 the program itself, with `DATABASE_URL` set, and `HOSTS` listing the names that it answers to.
-`ADMIN_TOKEN` signs in the first adviser. Three fictional countries are there from the start:
-`arvenia`, `kestria` and `tolmark`.
+`ADMIN_TOKEN` signs in the admin, who is the first adviser. Three fictional countries are there from
+the start: `arvenia`, `kestria` and `tolmark`.
 
 In another shell, with the same `ADMIN_TOKEN`:
 ```sh
@@ -47,7 +47,7 @@ undetermined until Ann learns whether his oath came after Leo's birth.
 | Route | Who | What |
 |-|-|-|
 | `POST /accounts`, `GET /accounts` | Adviser | Adds a `client` or an `adviser`, and shows its token once; lists them |
-| `POST /accounts/:id/token` | Adviser | Replaces a token |
+| `POST /accounts/:id/token` | Admin | Replaces another account's token |
 | `GET /countries`, `GET /countries/:code` | Signed in | Lists the countries; shows one's rules |
 | `PUT`, `DELETE /countries/:code` | Adviser | Enters or replaces all of its rules; removes it |
 | `POST /cases` | Signed in | Opens a case, from `people` and any `records` |

@@ -1,12 +1,14 @@
 // Who is calling, and which rows they may reach. A statement takes each table from one of these
 // functions, and the library adds the owner's condition, so a handler can't forget it.
 
+import error
 import json { Json }
 import keys
 import sql { Row }
 import server/auth
 import server/http { MaybeStaff, SignedIn, Staff }
 import server/tables
+import server/verbs
 import ./countries { CountryRow, RuleRow }
 
 // ## Callers
@@ -20,6 +22,16 @@ pub type Adviser = Staff<Text>
 
 // The first migration adds this account, which is an adviser's.
 const admin_id: Str = "1"
+
+pub check Admin { pub readonly adviser: Adviser }
+
+pub Admin is verbs.Caller<Text> {
+  checks = ["admin"]
+  fn admit(take by: Adviser, _given: (), edit _tx: verbs.NoDatabase) -> Admin {
+    if by.id != admin_id { fail error.forbidden() }
+    Admin { adviser: by }
+  }
+}
 
 data TokenOwner is Row { id: Int, role: Role }
 

@@ -7,7 +7,7 @@ import server/http
 import server/owned
 import server/row
 import server/verbs { Verbs }
-import ./access { Adviser, Role }
+import ./access { Admin, Adviser, Role }
 import ./names { Name }
 
 pub fn add_routes(edit router: http.Router<Text>) {
@@ -35,10 +35,10 @@ fn list_accounts(adviser: Adviser, paging: owned.Wanted<100>) -> db.Page<Account
 }
 
 // For a token that's been lost or leaked. The admin's isn't stored, so it can't be replaced here.
-fn replace_token(adviser: Adviser, edit tx: Tx, id: Int) -> http.Response {
+fn replace_token(admin: Admin, edit tx: Tx, id: Int) -> http.Response {
   token = auth.new_token()
   tx.must_change("""
-    update {access.accounts(adviser)} set token_hash = {token.hash}
+    update {access.accounts(admin.adviser)} set token_hash = {token.hash}
     where id = {id} and token_hash is not null
     """)
   http.json_with_token(201, "token", token)
