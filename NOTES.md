@@ -28,6 +28,7 @@
 4. A broken line shows where it breaks, and why.
 5. I'm told of every document that a live line still lacks. A missing document never breaks a line.
 6. No other client sees or changes my family, and only an adviser changes the rules.
+7. Once I've replaced my token, nobody but me and the admin can get a token for my account.
 
 ## Other rules
 - A line starts with a birth or a naturalization in the country. Nobody is presumed to be a citizen
@@ -59,7 +60,8 @@
   change that leaves a clash. If no one change mends it, it has to be opened afresh.
 - Cases are numbered in order across all clients, so a client can tell roughly how many there are.
 - A replaced token starts no new request. One whose body is still on its way may be done if that
-  arrives within about three seconds, and otherwise gets 503.
+  arrives within about three seconds, and otherwise gets 503. But it never gets the account's token.
+- A token's replacement ignores an `idempotency-key`. Whoever loses the reply has to ask the admin.
 - There's no limit on a client's rate of requests, or on their idempotency keys, which last a day.
 - The limits are 30 rules for a country, 100 cases for an account, and 6 parents and 10 events for a
   person. A case has up to 200 people, 1000 records, 12 generations above the applicant and 500

@@ -48,6 +48,7 @@ undetermined until Ann learns whether his oath came after Leo's birth.
 |-|-|-|
 | `POST /accounts`, `GET /accounts` | Adviser | Adds a `client` or an `adviser`, and shows its token once; lists them |
 | `POST /accounts/:id/token` | Admin | Replaces another account's token |
+| `POST /token` | Signed in, except the admin | Replaces the caller's own token, and shows the new `token` once |
 | `GET /countries`, `GET /countries/:code` | Signed in | Lists the countries; shows one's rules |
 | `PUT`, `DELETE /countries/:code` | Adviser | Enters or replaces all of its rules; removes it |
 | `POST /cases` | Signed in | Opens a case, from `people` and any `records` |
@@ -59,6 +60,10 @@ undetermined until Ann learns whether his oath came after Leo's birth.
 
 A list has `items`, and a `next` to pass as `?after=`. Opening a case can be retried safely with an
 `idempotency-key` header. A family that can't be true gets 422, with a `code` and the `field`.
+
+Others can still act as a client: the admin, who can get a new token for their account at any time,
+and whoever added the account, until its token is replaced. So call `POST /token` as soon as you're
+given your first one. A token is good for one such call, and any other gets 401.
 
 - **A handle** names a country, a rule, a person, an event or a record, in up to 40 of `a-z`, `0-9`
   and `-`. The person called `applicant` is the one who's screened.
@@ -121,6 +126,8 @@ Only tested:
   narrowed family.
 - That only a case's owner changes it, that no reply to another client depends on who is in it, and
   that only advisers change the rules.
+- That only an account's holder and the admin replace its token, and that a token is good for one
+  replacement, even if several requests race.
 - That no request makes the server fail. A search sends generated ones, and test/largest.py sends
   the largest rule set and case that are allowed.
 

@@ -18,17 +18,20 @@ pub type Role = client | adviser
 pub Role is Json
 pub Role is Row
 
-pub type Adviser = Staff<Text>
+// An account, and the stored token that a request signed in with. The admin has none.
+pub data Identity { account: Int, token_hash: [u8; 32]? }
+
+pub type Adviser = Staff<Identity>
 
 // The first migration adds this account, which is an adviser's.
-const admin_id: Str = "1"
+const admin_id = 1
 
 pub check Admin { pub readonly adviser: Adviser }
 
-pub Admin is verbs.Caller<Text> {
+pub Admin is verbs.Caller<Identity> {
   checks = ["admin"]
   fn admit(take by: Adviser, _given: (), edit _tx: verbs.NoDatabase) -> Admin {
-    if by.id != admin_id { fail error.forbidden() }
+    if by.id.account != admin_id { fail error.forbidden() }
     Admin { adviser: by }
   }
 }
@@ -36,19 +39,25 @@ pub Admin is verbs.Caller<Text> {
 data TokenOwner is Row { id: Int, role: Role }
 
 // The admin's token is a setting. Every other is stored, as its hash.
-pub fn sign_in(request: http.SignInRequest, admin_token: keys.Key) -> auth.SignIn<Text> {
+pub fn sign_in(request: http.SignInRequest, admin_token: keys.Key) -> auth.SignIn<Identity> {
   proof = auth.verify_key("ADMIN_TOKEN", request.bearer(), admin_token) catch e {
     return auth.key_unavailable(e)
   }
 
   if proof is not none {
-    return auth.by_proof_lookup(proof, _ => :found(copy admin_id, Int(Role.adviser)))
+    return auth.by_proof_lookup_with_id(
+      proof,
+      _ => :found(Identity { account: admin_id, token_hash: none }, Int(Role.adviser)),
+      identity => "{identity.account}",
+    )
   }
 
-  auth.by_hash(request.bearer(), hash => {
-    owner = Accounts.whole().find_by_token<TokenOwner>("token_hash", hash) else return :unknown
-    :found("{owner.id}", Int(owner.role))
-  })
+  auth.by_hash_with_id(request.bearer(), find_holder, identity => "{identity.account}")
+}
+
+fn find_holder(take token_hash: [u8; 32]) -> auth.LookupResult<Identity> {
+  owner = Accounts.whole().find_by_token<TokenOwner>("token_hash", token_hash) else return :unknown
+  :found(Identity { account: owner.id, token_hash }, Int(owner.role))
 }
 
 // ## Accounts and countries
@@ -62,6 +71,10 @@ Accounts is tables.OfMember {
 
 pub fn accounts(adviser: Adviser) -> sql.Writable<Accounts, sql.Everyone> {
   Accounts.whole().for_staff(adviser)
+}
+
+pub fn own_account(user: SignedIn<Identity>) -> sql.Writable<Accounts> {
+  Accounts.writable(user.owner())
 }
 
 pub type Countries {}
@@ -134,13 +147,13 @@ Records is tables.OfParent {
 }
 
 // An adviser reads every case, and a client reads their own.
-pub fn seen_cases(user: MaybeStaff<Text>) -> sql.Rows<Cases> {
+pub fn seen_cases(user: MaybeStaff<Identity>) -> sql.Rows<Cases> {
   adviser = user.staff else return Cases.readable(user.caller.owner())
   Cases.whole().for_staff(adviser).read_only()
 }
 
 // Only a case's owner changes it.
-pub fn own_cases(owner: SignedIn<Text>) -> sql.Writable<Cases> { Cases.writable(owner.owner()) }
+pub fn own_cases(owner: SignedIn<Identity>) -> sql.Writable<Cases> { Cases.writable(owner.owner()) }
 
 // The rows of one case. There are none if the caller can't reach it.
 pub data FamilyRows {
@@ -150,7 +163,7 @@ pub data FamilyRows {
   records: sql.Rows<Records>,
 }
 
-pub fn seen_family(user: MaybeStaff<Text>, case_id: Int) -> FamilyRows {
+pub fn seen_family(user: MaybeStaff<Identity>, case_id: Int) -> FamilyRows {
   cases = if user.staff is some(adviser) {
     Cases.whole().for_staff(adviser).as_parents()
   } else {
@@ -181,7 +194,7 @@ pub fn OwnFamily.read_only(self) -> FamilyRows {
   }
 }
 
-pub fn own_family(owner: SignedIn<Text>, case_id: Int) -> OwnFamily {
+pub fn own_family(owner: SignedIn<Identity>, case_id: Int) -> OwnFamily {
   cases = Cases.as_parents(owner.owner())
   OwnFamily {
     people: People.under(cases).writable().under_parent(case_id),

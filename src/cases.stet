@@ -7,7 +7,7 @@ import server/http { Created, MaybeStaff, SignedIn }
 import server/owned
 import server/row
 import server/verbs { Verbs }
-import ./access
+import ./access { Identity }
 import ./countries
 import ./family { Family, Person, Record, narrowed }
 import ./family_store
@@ -17,7 +17,7 @@ import ./screening
 
 const max_cases = 100
 
-pub fn add_routes(edit router: http.Router<Text>) {
+pub fn add_routes(edit router: http.Router<Identity>) {
   router.with(http.Options { max_body: 2_000_000 }, whole_family => {
     whole_family.change("POST /cases", add_case)
   })
@@ -34,7 +34,7 @@ pub fn add_routes(edit router: http.Router<Text>) {
 
 data NewCase is Json { id: Int }
 
-fn add_case(client: SignedIn<Text>, edit tx: Tx, family: Family) -> Created<NewCase> {
+fn add_case(client: SignedIn<Identity>, edit tx: Tx, family: Family) -> Created<NewCase> {
   cases = access.own_cases(client)
   if row.required(tx.one<Int>("select count(*) from {cases}")) >= max_cases {
     fail error.conflict("an account can't have more than {max_cases} cases", code: "too_many_cases")
@@ -49,22 +49,22 @@ fn add_case(client: SignedIn<Text>, edit tx: Tx, family: Family) -> Created<NewC
 
 data CaseRow is Json, Row { id: Int, client_id: Int, opened_at: Moment }
 
-fn list_cases(user: MaybeStaff<Text>, paging: owned.Wanted<100>) -> db.Page<CaseRow> {
+fn list_cases(user: MaybeStaff<Identity>, paging: owned.Wanted<100>) -> db.Page<CaseRow> {
   db.page<CaseRow>(access.seen_cases(user), "id", paging.page())
 }
 
-fn show_case(user: MaybeStaff<Text>, edit tx: Tx, id: Int) -> Family {
+fn show_case(user: MaybeStaff<Identity>, edit tx: Tx, id: Int) -> Family {
   family_store.load(edit tx, access.seen_family(user, id))
 }
 
-fn delete_case(client: SignedIn<Text>, edit tx: Tx, id: Int) {
+fn delete_case(client: SignedIn<Identity>, edit tx: Tx, id: Int) {
   tx.must_change("delete from {access.own_cases(client)} where id = {id}")
 }
 
 // A report isn't stored, so it always reflects the present facts and rules. A large one takes a
 // while, so it's worked out after the database's connection has been given back.
 fn screen_case(
-  user: MaybeStaff<Text>,
+  user: MaybeStaff<Identity>,
   request: http.Request,
   id: Int,
   country: Handle,
@@ -90,7 +90,7 @@ fn screen_case(
 
 // ## People and records
 
-fn put_person(client: SignedIn<Text>, edit tx: Tx, id: Int, handle: Handle, person: Person) {
+fn put_person(client: SignedIn<Identity>, edit tx: Tx, id: Int, handle: Handle, person: Person) {
   family_store.change(
     edit tx,
     access.own_family(client, id),
@@ -98,14 +98,14 @@ fn put_person(client: SignedIn<Text>, edit tx: Tx, id: Int, handle: Handle, pers
   )
 }
 
-fn delete_person(client: SignedIn<Text>, edit tx: Tx, id: Int, handle: Handle) {
+fn delete_person(client: SignedIn<Identity>, edit tx: Tx, id: Int, handle: Handle) {
   family_store.change(edit tx, access.own_family(client, id), family => {
     if not family.people.has(handle) { fail error.not_found() }
     family.remove_person(handle)
   })
 }
 
-fn put_record(client: SignedIn<Text>, edit tx: Tx, id: Int, handle: Handle, record: Record) {
+fn put_record(client: SignedIn<Identity>, edit tx: Tx, id: Int, handle: Handle, record: Record) {
   family_store.change(
     edit tx,
     access.own_family(client, id),
@@ -113,7 +113,7 @@ fn put_record(client: SignedIn<Text>, edit tx: Tx, id: Int, handle: Handle, reco
   )
 }
 
-fn delete_record(client: SignedIn<Text>, edit tx: Tx, id: Int, handle: Handle) {
+fn delete_record(client: SignedIn<Identity>, edit tx: Tx, id: Int, handle: Handle) {
   family_store.change(edit tx, access.own_family(client, id), family => {
     _ = error.found(family.records.swap_remove(handle))
   })

@@ -6,11 +6,11 @@ import server/db { Tx }
 import server/http { SignedIn }
 import server/owned
 import server/verbs { Verbs }
-import ./access { Adviser }
+import ./access { Adviser, Identity }
 import ./law { Country, Rule, Rules }
 import ./names { Handle, Name }
 
-pub fn add_routes(edit router: http.Router<Text>) {
+pub fn add_routes(edit router: http.Router<Identity>) {
   router.read("GET /countries", list_countries)
   router.query("GET /countries/:code", show_country)
   router.change("PUT /countries/:code", put_country)
@@ -29,11 +29,11 @@ pub fn find(edit tx: Tx, code: Handle) -> Country? {
   Country { code, name, rules: rows.map(row => row.rule) }
 }
 
-fn list_countries(_: SignedIn<Text>, paging: owned.Wanted<100>) -> db.Page<CountryRow> {
+fn list_countries(_: SignedIn<Identity>, paging: owned.Wanted<100>) -> db.Page<CountryRow> {
   db.page<CountryRow>(access.all_countries(), "code", paging.page())
 }
 
-fn show_country(_: SignedIn<Text>, edit tx: Tx, code: Handle) -> Country {
+fn show_country(_: SignedIn<Identity>, edit tx: Tx, code: Handle) -> Country {
   error.found(find(edit tx, code))
 }
 

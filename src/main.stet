@@ -8,13 +8,13 @@ import system
 import server/config
 import server/db { Db, Tx }
 import server/http
-import ./access { Role }
+import ./access { Identity, Role }
 import ./accounts
 import ./cases
 import ./countries
 import ./database
 
-fn add_routes(edit router: http.Router<Text>) {
+fn add_routes(edit router: http.Router<Identity>) {
   accounts.add_routes(edit router)
   countries.add_routes(edit router)
   cases.add_routes(edit router)

@@ -63,6 +63,74 @@ test "only the admin replaces a token by its account's number" {
   })
 }
 
+test "a client who replaces her token shuts out the adviser who added her" {
+  with_server(() => {
+    ida = add_account("ida", "adviser").with_header("idempotency-key", "add-ann")
+    body = `{"name":"ann","role":"client"}`
+    first = with_token("first", ida.post("/accounts", body).text_at("token"))
+    path = open_case(first, small_family())
+    ann = with_new_token(first)
+    expect first.delete(path).status() == 401 and first.post("/token", "").status() == 401
+    expect ida.post("/accounts", body).status() == 409
+    expect read_case(ann, path) == small_family()
+    expect read_case(with_new_token(ann), path) == small_family()
+  })
+}
+
+fn with_new_token(user: TestClient) -> TestClient {
+  reply = user.post("/token", "")
+  expect reply.status() == 201
+  with_token(user.name, reply.text_at("token"))
+}
+
+test "an adviser replaces their own token too, but the admin and a stranger can't" {
+  with_server(() => {
+    expect with_new_token(add_account("ida", "adviser")).get("/accounts").status() == 200
+    expect admin().post("/token", "").status() == 403
+    expect anonymous().post("/token", "").status() == 401
+  })
+}
+
+test "a token is good for one replacement, even if ten are asked for at once" {
+  with_server(() => {
+    ann = add_account("ann")
+    replies = simulate(only: [], () => tasks.map_index(10, _ => ann.post("/token", "")))
+      .sorted_by(reply => reply.status())
+    expect replies[0].status() == 201 and replies[1..].all(reply => reply.status() == 401)
+    expect with_token("ann", replies[0].text_at("token")).get("/cases").status() == 200
+  })
+}
+
+test "the admin's replacement shuts out a thief who is replacing the same token" {
+  with_server(() => {
+    thief = add_account("ann")
+    replies = simulate(only: [], () => tasks.map_index(2, at => if at == 0 {
+      admin().post("/accounts/2/token", "")
+    } else {
+      thief.post("/token", "")
+    }))
+
+    expect with_token("ann", replies[0].text_at("token")).get("/cases").status() == 200
+    expect replies[1].status() == 401
+      or with_token("thief", replies[1].text_at("token")).get("/cases").status() == 401
+  })
+}
+
+test "a request that's held open with the old token can't take the account back" {
+  with_server(() => {
+    first = add_account("ann")
+    replies = tasks.map_index(2, at => if at == 0 {
+      first.with_slow_body(2s).post("/token", `{"padding":"to send slowly"}`)
+    } else {
+      scenarios.wait(1s)
+      first.post("/token", "")
+    })
+
+    expect replies.map(reply => reply.status()) == [401, 201]
+    expect with_token("ann", replies[1].text_at("token")).get("/cases").status() == 200
+  })
+}
+
 test "a slow body doesn't keep a replaced token alive" {
   with_server(() => {
     ida = add_account("ida", "adviser").with_slow_body(20s)

@@ -97,6 +97,7 @@ def wait_until_up():
 
 def run():
     client = call(ADMIN, "POST", "/accounts", 201, {"name": LONG_NAME, "role": "client"})["token"]
+    client = call(client, "POST", "/token", 201)["token"]
     call(ADMIN, "PUT", f"/countries/{COUNTRY}", 204, largest_rules())
     assert len(call(client, "GET", f"/countries/{COUNTRY}", 200)["rules"]) == 30
 
