@@ -476,6 +476,39 @@ test "a saved case whose dates clash gets no report until it's corrected" {
   })
 }
 
+fn with_father_born_in(place: Handle) -> Family {
+  var family = only_applicant("1962")
+  add_parent(edit family, applicant, :father, "dad", "1931", place)
+  family
+}
+
+test "a misspelt birthplace is listed, beside the others that have no rules now" {
+  with_server(() => {
+    (ann, ida) = (add_account("ann"), add_account("ida", "adviser"))
+    path = "{open_case(ann, with_father_born_in("arvenai"))}/screenings/arvenia"
+    report = ann.get(path)
+    expect report.text_at("outcome") == "broken"
+    expect report.json_at("places_without_rules") == `["arvenai","us"]`
+
+    expect ida.put("/countries/us", rule_set([generous("only")])).status() == 204
+    expect ann.get(path).body == report.body.replace(`["arvenai","us"]`, `["arvenai"]`)
+    expect ida.delete("/countries/us").status() == 204
+    expect ann.get(path).body == report.body
+  })
+}
+
+test "a misspelt country of renunciation is listed, though the line holds" {
+  with_server(() => {
+    ann = add_account("ann")
+    var family = with_father_born_in("arvenia")
+    quit = Event { kind: :renunciation, country: "arvenai", date: span("1955") }
+    family.people["dad"].events["quit"] = quit
+    report = ann.get("{open_case(ann, family)}/screenings/arvenia")
+    expect report.text_at("outcome") == "holds"
+    expect report.json_at("places_without_rules") == `["arvenai","us"]`
+  })
+}
+
 test "a screening follows the adviser's latest rules" {
   with_server(() => {
     ann = add_account("ann")
