@@ -509,6 +509,25 @@ test "a misspelt country of renunciation is listed, though the line holds" {
   })
 }
 
+test "a report lists just what its screening passed over" (seed: u32) {
+  with_server(() => {
+    var rng = random.new(seed)
+    ann = add_account("ann")
+    places: List<Handle> = ["arvenia", "kestria", "arvenai", "us", "u-s", "u2"]
+    var entered: List<Handle> = ["arvenia", "kestria"]
+    for _ in 0..3 {
+      family = model.scattered_family(edit rng, places)
+      report = ann.get("{open_case(ann, family)}/screenings/arvenia")
+      expect report.json_at("places_without_rules")
+        == json.encode(model.places_without_rules(family, entered))
+
+      code = places[rng.below(places.size)]
+      expect admin().put("/countries/{code}", rule_set([generous("only")])).status() == 204
+      entered.push(code)
+    }
+  })
+}
+
 test "a screening follows the adviser's latest rules" {
   with_server(() => {
     ann = add_account("ann")

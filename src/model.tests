@@ -176,6 +176,22 @@ fn fact_of(person: Handle, name: Handle, event: Event) -> Fact {
   if event.kind == :renunciation { Fact { ..fact, kind: :renunciation } } else { fact }
 }
 
+// ## What a screening passes over
+
+fn with_ancestors(id: Handle, family: Family) -> List<Handle> {
+  [id] + family.people[id].parents.keys().flat_map(parent => with_ancestors(parent, family))
+}
+
+pub fn places_without_rules(family: Family, entered: [Handle]) -> List<Handle> {
+  var found = List<Handle>()
+  for id in with_ancestors("applicant", family) {
+    found.push_unique(family.people[id].born_in)
+    for _, event in family.people[id].events { found.push_unique(event.country) }
+  }
+
+  found.filter(place => not entered.has(place)).sorted_by(place => place.bytes)
+}
+
 // ## Every combination of dates
 
 fn dated_facts(family: Family) -> List<(Fact, Span)> {
@@ -461,6 +477,36 @@ pub fn crowded_family(edit rng: Rng, today: Day) -> Family {
 
   rng.shuffle(edit people)
   Family { people: Map.of_pairs(people) }
+}
+
+// Any of these people may be an ancestor, a descendant or neither, and any fact in any place.
+pub fn scattered_family(edit rng: Rng, places: [Handle]) -> Family {
+  var ids: List<Handle> = ["applicant", "ab", "a-c", "9", "10", "z"]
+  rng.shuffle(edit ids)
+  var family = Family { people: Map() }
+  for at, id in ids {
+    born = some_days(edit rng, -10 * at, 1)
+    var person = Person { name: id, born, born_in: places[rng.below(places.size)] }
+    for parent in ids[at + 1..] {
+      if rng.below(2) == 0 { continue }
+      role = ParentRole.all[rng.below(2)]
+      is_adoptive = rng.below(3) == 0 or person.parents.any((_, other) => other.role == role)
+      person.parents[parent] = Parentage { role, adopted: if is_adoptive { born } else { none } }
+    }
+
+    for number in 0..rng.below(3) {
+      (kind, country) = (EventKind.all[rng.below(2)], places[rng.below(places.size)])
+      person.events["event-{number}"] = Event {
+        kind,
+        country,
+        date: some_days(edit rng, born.first, 20),
+      }
+    }
+
+    family.people[id] = person
+  }
+
+  family
 }
 
 // ## The comparison
