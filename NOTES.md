@@ -16,8 +16,6 @@
   and ask for both births. Calling it broken would need a break that names two steps.
 - **Is a document needed to show that nothing happened?** Someone with no events is taken never to
   have naturalized or renounced, and we ask for no proof of that. Many real consulates do.
-- **Should a place be checked against a list?** Any handle is a country, so a birth in `arvenai`
-  counts as a birth abroad, with no warning. A list would have to include countries with no rules.
 
 ## What must always hold
 1. Each step is judged by the rule in force on the child's birth date, and by the parent's status on

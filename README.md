@@ -78,6 +78,9 @@ given your first one. A token is good for one such call, and any other gets 401.
   `parent`, and a `naturalization` or a `renunciation` names the `event`.
 - **A report** has an `outcome` (`holds`, `undetermined` or `broken`), its routes under `promising`,
   `undetermined` and `broken`, and the facts that lack a record, under `documents_needed`.
+- **`places_without_rules`**, in every report, has each birthplace or event's country, of the
+  applicant or an ancestor, that isn't the code of a country entered now. Any place is accepted, so
+  look here for a slip such as `arvenai` beside the usual `us`. It's in byte order, with no repeats.
 - **A route** has its `line` of people, its `steps`, its own `documents_needed` and, if it's broken,
   the step that it `breaks_at`. A step has the `rules` in force, a `verdict`, `dates_to_confirm` and
   `obstacles`, each with a `reason` and whether it `is_certain`. The reasons are `no_tie_to_country`,
@@ -106,6 +109,8 @@ Proved of the report that `screen` returns, for all families, records and rules:
   listed under its outcome, which no record changes.
 - Of the documents that a line rests on, it asks for just those that aren't on record, unless it's
   broken. The report asks for just those that its lines do.
+- It lists just those places of the applicant and their ancestors that aren't among the entered
+  countries, in order and once each. Finding which countries are entered is only tested.
 
 Where the proofs stop:
 - What a line means is written in src/history.stet, and what it rests on in src/screening.stet. Those

@@ -69,10 +69,13 @@ fn screen_case(
   id: Int,
   country: Handle,
 ) -> http.Response {
-  (family, law) = db.snapshot(tx => {
+  (family, law, entered) = db.snapshot(tx => {
+    loaded = family_store.load(edit tx, access.seen_family(user, id))
+    places = loaded.people.values().flat_map(person => person.places())
     (
-      family_store.load(edit tx, access.seen_family(user, id)),
+      loaded,
       error.found(countries.find(edit tx, country)),
+      countries.entered_among(edit tx, places),
     )
   })
 
@@ -84,7 +87,7 @@ fn screen_case(
       panic("a family is only saved if it can be screened")
     }
 
-    json.encode(screening.screen(ancestry, family.records, law))
+    json.encode(screening.screen(ancestry, family.records, law, entered))
   }))
 }
 

@@ -29,6 +29,10 @@ pub fn find(edit tx: Tx, code: Handle) -> Country? {
   Country { code, name, rules: rows.map(row => row.rule) }
 }
 
+pub fn entered_among(edit tx: Tx, places: [Handle]) -> Set<Handle> {
+  Set.of(tx.all<Handle>("select code from {access.all_countries()} where code = any({places})"))
+}
+
 fn list_countries(_: SignedIn<Identity>, paging: owned.Wanted<100>) -> db.Page<CountryRow> {
   db.page<CountryRow>(access.all_countries(), "code", paging.page())
 }

@@ -66,6 +66,16 @@ pub fn event_of(person: Handle, event: Handle, kind: EventKind) -> Fact {
   }
 }
 
+pub spec fn Person.has_place(self, place: Handle) -> Bool {
+  @born_in == place or any _, event in @events { event.country == place }
+}
+
+pub fn Person.places(self) -> List<Handle> {
+  claim every place: Handle { result.has(place) == @has_place(place) }
+
+  [@born_in] + @events.map((_, event) => event.country)
+}
+
 // Returns none if the family has no such fact.
 pub fn Family.date_of(self, fact: Fact) -> Span? {
   person = try @people.get(fact.person)

@@ -27,6 +27,11 @@ pub spec fn is_parent(parent: Handle, child: Handle, people: People) -> Bool {
   people.get(child) is some(person) and person.parents.has(parent)
 }
 
+// They're the applicant, or an ancestor by birth or adoption.
+pub spec fn is_linked(id: Handle, people: People) -> Bool {
+  any chain: Chain { is_chain(chain, people) and chain[0] == id }
+}
+
 // A line starts with a birth or a naturalization in the country, or else at the top of a branch
 // that has neither.
 pub spec fn is_line(line: Line, people: People, country: Handle) -> Bool {
@@ -76,6 +81,12 @@ pub fn Ancestry.person(self, id: Handle) -> read Person { person_in(@people, id)
 
 fn person_in(people: People, id: Handle) -> read Person {
   people.get(id) else panic("a checked family has the applicant, and every parent")
+}
+
+pub fn Ancestry.linked(self) -> Set<Handle> {
+  claim every id: Handle { result.has(id) == is_linked(id, @people) }
+
+  Set.of(@chains.map(chain => chain[0]))
 }
 
 // Nearer ancestors come first.

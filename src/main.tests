@@ -556,12 +556,13 @@ test "a screening is the proved report for one whole rule set, even as advisers 
       [generous("only")],
       [generous("early"), generous("late", "1970-01-01")],
     ]
-    reports = laws.map(
-      rules => json.encode(screening.screen(Ancestry(family), family.records, Country {
-        ..veldra(),
-        rules,
-      }))
-    )
+    reports = laws.map(rules => {
+      country = Country { ..veldra(), rules }
+      json.encode(screening.screen(Ancestry(family), family.records, country, Set.of([
+        country.code,
+      ])))
+    })
+
     expect admin().put("/countries/veldra", rule_set(laws[0])).status() == 204
     expect ann.get(path).body == reports[0]
 

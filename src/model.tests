@@ -512,7 +512,7 @@ pub fn scattered_family(edit rng: Rng, places: [Handle]) -> Family {
 // ## The comparison
 
 fn screened(family: Family, country: Country) -> Report {
-  screening.screen(Ancestry(family), family.records, country)
+  screening.screen(Ancestry(family), family.records, country, Set())
 }
 
 fn name_of(route: Route) -> Text { name_of_line(route.line, route.steps) }

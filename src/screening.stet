@@ -2,7 +2,7 @@
 import json { Json }
 import ./family { Fact, People, Records, adoption_of, birth_of, event_of }
 import ./law { Country }
-import ./lines { Ancestry, Chain, Line, is_line }
+import ./lines { Ancestry, Chain, Line, is_line, is_linked }
 import ./names { Handle }
 import ./transmission {
   Step, always_holds, follow, is_verdict_at, may_be_loss, never_holds, possible_losses,
@@ -27,6 +27,7 @@ pub data Report is Json {
   undetermined: List<Route>,
   broken: List<Route>,
   documents_needed: List<Fact>,
+  places_without_rules: List<Handle> = [],
 }
 
 spec fn Report.routes(self) -> [Route] { @promising + @undetermined + @broken }
@@ -94,7 +95,21 @@ spec fn is_recorded(fact: Fact, records: Records) -> Bool {
   any _, record in records { record.proves == fact }
 }
 
-pub fn screen(ancestry: Ancestry, records: Records, country: Country) -> Report {
+spec fn is_ancestral(place: Handle, people: People) -> Bool {
+  any id, person in people { is_linked(id, people) and person.has_place(place) }
+}
+
+spec fn is_ascending(handles: [Handle]) -> Bool {
+  handles.is_sorted() and handles.all_distinct(handle => handle)
+}
+
+// `entered` has those of the family's places that are the code of a country with rules.
+pub fn screen(
+  ancestry: Ancestry,
+  records: Records,
+  country: Country,
+  entered: Set<Handle>,
+) -> Report {
   spec people = ancestry.people
 
   // One line that holds is enough, whatever became of the others.
@@ -136,6 +151,13 @@ pub fn screen(ancestry: Ancestry, records: Records, country: Country) -> Report 
       })
   }
 
+  // A misspelt place is never passed over without a word.
+  claim is_ascending(result.places_without_rules)
+  claim every place: Handle {
+    result.places_without_rules.has(place)
+      == (is_ancestral(place, people) and not entered.has(place))
+  }
+
   recorded = recorded_facts(records)
   routes = ancestry.lines(country.code).map(line => screen_line(line, ancestry, recorded, country))
 
@@ -151,7 +173,32 @@ pub fn screen(ancestry: Ancestry, records: Records, country: Country) -> Report 
     }
   }
 
-  report(country.code, routes)
+  Report {
+    ..report(country.code, routes),
+    places_without_rules: all_but(ancestral_places(ancestry), entered),
+  }
+}
+
+fn ancestral_places(ancestry: Ancestry) -> List<Handle> {
+  claim every place: Handle { result.has(place) == is_ancestral(place, ancestry.people) }
+
+  linked = ancestry.linked()
+  var places = List<Handle>()
+  for id, person in ancestry.people {
+    if linked.has(id) { places += person.places() }
+  }
+
+  places
+}
+
+fn all_but(handles: [Handle], left_out: Set<Handle>) -> List<Handle> {
+  claim every handle: Handle {
+    result.has(handle) == (handles.has(handle) and not left_out.has(handle))
+  }
+
+  claim is_ascending(result)
+
+  Set.of(handles).difference(left_out).keys().sorted()
 }
 
 fn recorded_facts(records: Records) -> Set<Fact> {

@@ -1,7 +1,7 @@
 import ./family { Family, Record, applicant }
 import ./samples { add_parent, naturalize, only_applicant, veldra }
 
-fn screened(family: Family) -> Report { screen(Ancestry(family), family.records, veldra()) }
+fn screened(family: Family) -> Report { screen(Ancestry(family), family.records, veldra(), Set()) }
 
 fn tops(routes: [Route]) -> List<Text> { routes.map(route => route.line[0]) }
 
