@@ -489,6 +489,7 @@ test "a misspelt birthplace is listed, beside the others that have no rules now"
     report = ann.get(path)
     expect report.text_at("outcome") == "broken"
     expect report.json_at("places_without_rules") == `["arvenai","us"]`
+    expect report.json_at("not_linked") == "[]"
 
     expect ida.put("/countries/us", rule_set([generous("only")])).status() == 204
     expect ann.get(path).body == report.body.replace(`["arvenai","us"]`, `["arvenai"]`)
@@ -507,6 +508,31 @@ test "a misspelt country of renunciation is listed, though the line holds" {
     expect report.text_at("outcome") == "holds"
     expect report.json_at("places_without_rules") == `["arvenai","us"]`
   })
+}
+
+test "someone who's entered, but isn't an ancestor, is listed as not linked" {
+  with_server(() => {
+    ann = add_account("ann")
+    var family = with_father_born_in("us")
+    family.people["grandpa"] = Person { name: "Otto", born: span("1899"), born_in: "arvenia" }
+    add_parent(edit family, "grandpa", :father, "elder", "1870", "ruritania")
+    path = open_case(ann, family)
+    expect passed_over(ann, path) == `broken ["elder","grandpa"] ["us"]`
+
+    link(edit family, "dad", :father, "grandpa")
+    expect ann.put("{path}/people/dad", json.encode(family.people["dad"])).status() == 204
+    expect passed_over(ann, path) == `holds [] ["ruritania","us"]`
+
+    sister = Person { ..family.people[applicant], born: span("1964") }
+    expect ann.put("{path}/people/sister", json.encode(sister)).status() == 204
+    expect passed_over(ann, path) == `holds ["sister"] ["ruritania","us"]`
+  })
+}
+
+fn passed_over(client: TestClient, path: Str) -> Text {
+  report = client.get("{path}/screenings/arvenia")
+  (people, places) = (report.json_at("not_linked"), report.json_at("places_without_rules"))
+  "{report.text_at("outcome")} {people} {places}"
 }
 
 test "a report lists just what its screening passed over" (seed: u32) {
