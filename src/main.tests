@@ -546,6 +546,14 @@ test "a report lists just what its screening passed over" (seed: u32) {
       report = ann.get("{open_case(ann, family)}/screenings/arvenia")
       expect report.json_at("places_without_rules")
         == json.encode(model.places_without_rules(family, entered))
+      not_linked = model.not_linked(family)
+      expect report.json_at("not_linked") == json.encode(not_linked)
+
+      // The rest of the report is the same without them.
+      var linked = copy family
+      for id in not_linked { linked.remove_person(id) }
+      expect ann.get("{open_case(ann, linked)}/screenings/arvenia").body
+        == report.body.replace(json.encode(not_linked), "[]")
 
       code = places[rng.below(places.size)]
       expect admin().put("/countries/{code}", rule_set([generous("only")])).status() == 204

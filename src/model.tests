@@ -182,6 +182,11 @@ fn with_ancestors(id: Handle, family: Family) -> List<Handle> {
   [id] + family.people[id].parents.keys().flat_map(parent => with_ancestors(parent, family))
 }
 
+pub fn not_linked(family: Family) -> List<Handle> {
+  linked = with_ancestors("applicant", family)
+  family.people.keys().filter(id => not linked.has(id)).sorted_by(id => id.bytes)
+}
+
 pub fn places_without_rules(family: Family, entered: [Handle]) -> List<Handle> {
   var found = List<Handle>()
   for id in with_ancestors("applicant", family) {
