@@ -27,6 +27,8 @@
 5. I'm told of every document that a live line still lacks. A missing document never breaks a line.
 6. No other client sees or changes my family, and only an adviser changes the rules.
 7. Once I've replaced my token, nobody but me and the admin can get a token for my account.
+8. Everyone in my case is either on a way up from the applicant or listed as not linked. Neither that
+   list nor the places without rules changes an outcome, a route or a document needed.
 
 ## Other rules
 - A line starts with a birth or a naturalization in the country. Nobody is presumed to be a citizen
@@ -35,6 +37,7 @@
 - The applicant's own birth or naturalization starts a line too, and their own loss breaks one.
 - Before a screening, each range loses the days that can't be in order (below) with the case's other
   dates and today. The report shows what's left, and the case keeps the range that was given.
+- The dates of someone who isn't linked still count for that, as a sister's birth bounds her father's.
 - A step asks to confirm just the dates that matter. One matters if changing it alone can change the
   step's verdict, on some choice of the others. A step before a line's break still lists its own.
 - An event counts from the start of its day, so it affects a child born on that day. A naturalization

@@ -78,9 +78,12 @@ given your first one. A token is good for one such call, and any other gets 401.
   `parent`, and a `naturalization` or a `renunciation` names the `event`.
 - **A report** has an `outcome` (`holds`, `undetermined` or `broken`), its routes under `promising`,
   `undetermined` and `broken`, and the facts that lack a record, under `documents_needed`.
-- **`places_without_rules`**, in every report, has each birthplace or event's country, of the
-  applicant or an ancestor, that isn't the code of a country entered now. Any place is accepted, so
-  look here for a slip such as `arvenai` beside the usual `us`. It's in byte order, with no repeats.
+- **What a screening passed over** is in two more lists, which every report has, in byte order and
+  with no repeats. Neither changes an outcome, a route or a document needed.
+  - `places_without_rules` has each birthplace or event's country, of the applicant or an ancestor,
+    that isn't the code of a country entered now. Any place is accepted, so look here for a slip
+    such as `arvenai` beside the usual `us`.
+  - `not_linked` has each person who's neither the applicant nor their ancestor by birth or adoption.
 - **A route** has its `line` of people, its `steps`, its own `documents_needed` and, if it's broken,
   the step that it `breaks_at`. A step has the `rules` in force, a `verdict`, `dates_to_confirm` and
   `obstacles`, each with a `reason` and whether it `is_certain`. The reasons are `no_tie_to_country`,
@@ -95,7 +98,7 @@ Proved of the narrowing:
 - No choice of days that's in order is dropped, and no family that has one is refused for its dates.
 - No range gains a day, and nothing else about the people changes.
 
-Proved of the report that `screen` returns, for all families, records and rules:
+Proved of the report that `screen` returns, for all families, records, rules and entered countries:
 - There's one route for each birth or naturalization in the country, of the applicant or an
   ancestor, and each way down to the applicant. There's one for each branch with neither, and there
   are no others.
@@ -111,6 +114,7 @@ Proved of the report that `screen` returns, for all families, records and rules:
   broken. The report asks for just those that its lines do.
 - It lists just those places of the applicant and their ancestors that aren't among the entered
   countries, in order and once each. Finding which countries are entered is only tested.
+- It lists as not linked just those who are on no way up from the applicant, in order and once each.
 
 Where the proofs stop:
 - What a line means is written in src/history.stet, and what it rests on in src/screening.stet. Those
@@ -126,6 +130,8 @@ Only tested:
   reports are compared with a model that tries every date.
 - That narrowing drops enough: a family with no choice of days in order is refused, and no step is
   undetermined because of days that aren't in order. Both are compared with the model.
+- That removing the people who aren't linked leaves the rest of a report as it was, where their
+  dates narrow nobody else's.
 - Reading dates, and the other reasons for which a family is refused.
 - Storage, retries, changes made at the same time, and that the reply is `screen`'s report on the
   narrowed family.

@@ -535,6 +535,18 @@ fn passed_over(client: TestClient, path: Str) -> Text {
   "{report.text_at("outcome")} {people} {places}"
 }
 
+test "a sister isn't linked, but her birth still shows that her father's came earlier" {
+  with_server(() => {
+    ann = add_account("ann")
+    var family = only_applicant("2020")
+    add_parent(edit family, applicant, :father, "dad", "1960/1999", "arvenia")
+    expect passed_over(ann, open_case(ann, family)) == `undetermined [] ["us"]`
+
+    family.people["sister"] = Person { ..family.people[applicant], born: span("1990") }
+    expect passed_over(ann, open_case(ann, family)) == `holds ["sister"] ["us"]`
+  })
+}
+
 test "a report lists just what its screening passed over" (seed: u32) {
   with_server(() => {
     var rng = random.new(seed)

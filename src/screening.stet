@@ -28,6 +28,7 @@ pub data Report is Json {
   broken: List<Route>,
   documents_needed: List<Fact>,
   places_without_rules: List<Handle> = [],
+  not_linked: List<Handle> = [],
 }
 
 spec fn Report.routes(self) -> [Route] { @promising + @undetermined + @broken }
@@ -158,6 +159,12 @@ pub fn screen(
       == (is_ancestral(place, people) and not entered.has(place))
   }
 
+  // Everyone is either on a way up from the applicant, or listed.
+  claim is_ascending(result.not_linked)
+  claim every id: Handle {
+    result.not_linked.has(id) == (people.has(id) and not is_linked(id, people))
+  }
+
   recorded = recorded_facts(records)
   routes = ancestry.lines(country.code).map(line => screen_line(line, ancestry, recorded, country))
 
@@ -176,6 +183,7 @@ pub fn screen(
   Report {
     ..report(country.code, routes),
     places_without_rules: all_but(ancestral_places(ancestry), entered),
+    not_linked: all_but(ancestry.people.keys(), ancestry.linked()),
   }
 }
 

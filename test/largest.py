@@ -86,6 +86,17 @@ def longest_family():
     return {"people": {name: largest_person(names[:at][-6:]) for at, name in enumerate(names)}}
 
 
+def most_traveled_family():
+    """All 200 people are linked, and no two of their 2,200 places are the same."""
+    names = ["applicant"] + [handle(f"forebear-{at}-") for at in range(199)]
+    people = {name: largest_person(names[6 * at + 1:][:6]) for at, name in enumerate(names)}
+    for at, person in enumerate(people.values()):
+        person["born_in"] = handle(f"place-{at}-")
+        for number, event in enumerate(person["events"].values()):
+            event["country"] = handle(f"place-{at}-{number}-")
+    return {"people": people}
+
+
 def wait_until_up():
     for _ in range(300):
         try:
@@ -108,6 +119,9 @@ def run():
     report = call(client, "GET", f"{case}/screenings/{COUNTRY}", 200)
     assert len(report["undetermined"]) == 500 and report["promising"] == report["broken"] == []
     assert max(len(route["line"]) for route in report["undetermined"]) == 13
+    linked = {person for route in report["undetermined"] for person in route["line"]}
+    assert report["not_linked"] == sorted(family["people"].keys() - linked)
+    assert report["places_without_rules"] == []
 
     applicant = family["people"]["applicant"]
     applicant["name"] = "Ann"
@@ -123,8 +137,14 @@ def run():
     call(client, "DELETE", case, 204)
 
     case = f"/cases/{call(client, 'POST', '/cases', 201, longest_family())['id']}"
-    [route] = call(client, "GET", f"{case}/screenings/{COUNTRY}", 200)["undetermined"]
+    report = call(client, "GET", f"{case}/screenings/{COUNTRY}", 200)
+    [route] = report["undetermined"]
     assert route["steps"][0]["date"] == "0001-01-02/2020-06-14"  # It lost a day for each of them.
+    assert len(report["not_linked"]) == 199
+
+    case = f"/cases/{call(client, 'POST', '/cases', 201, most_traveled_family())['id']}"
+    places = call(client, "GET", f"{case}/screenings/{COUNTRY}", 200)["places_without_rules"]
+    assert len(places) == 2200 and places == sorted(places)
     call(ADMIN, "DELETE", f"/countries/{COUNTRY}", 204)
 
 
