@@ -1,21 +1,7 @@
 # Notes
 
 ## Open questions about the spec
-- **Which law decides a loss?** The spec says that a step uses the parent's status on the child's
-  birth date. We work that status out from the rule in force on the day of each naturalization or
-  renunciation, so a later law neither restores nor removes it. The other reading would judge the
-  parent's whole past by the rule at the child's birth.
-- **Which day counts for an adoption?** The spec says "each step" uses the child's birth date, so an
-  adoption does too, for both the rule and the parent's status. Many real laws use the day of the
-  adoption. Here that day only decides whether the child was young enough.
-- **Can two undetermined lines make a sure claim?** If one line holds for the early dates of a range
-  and another for the late ones, each is undetermined, and so is the screening as a whole.
-- **Is a line broken if no one step is?** Two steps may each be able to pass, but only together if a
-  child was born before their parent. In Arvenia, take a father born `1920/1950` to an Arvenian
-  mother, his foreign oath on `1948-01-01`, and his child born `1945/1970`. We call that undetermined
-  and ask for both births. Calling it broken would need a break that names two steps.
-- **Is a document needed to show that nothing happened?** Someone with no events is taken never to
-  have naturalized or renounced, and we ask for no proof of that. Many real consulates do.
+None.
 
 ## What must always hold
 1. Each step is judged by the rule in force on the child's birth date, and by the parent's status on
@@ -31,6 +17,14 @@
    list nor the places without rules changes an outcome, a route or a document needed.
 
 ## Other rules
+- A loss is judged by the rule in force on the event's day, so a later law neither restores nor
+  removes the citizenship.
+- An adoption uses the child's birth date, for both the rule and the parent's status. Its own day
+  only decides whether the child was young enough.
+- Two undetermined lines never make a sure claim, even if one or the other holds on every day.
+- A line whose steps can each pass, but not together, stays undetermined.
+- No document is asked for to show that nothing happened. Someone with no events is taken never to
+  have naturalized or renounced.
 - A line starts with a birth or a naturalization in the country. Nobody is presumed to be a citizen
   without one, so a rule set whose first rule has no `birthright` helps only the naturalized.
 - A branch with neither is reported once, from its furthest known ancestor, as broken.

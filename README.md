@@ -14,6 +14,8 @@ the program itself, with `DATABASE_URL` set, and `HOSTS` listing the names that 
 `ADMIN_TOKEN` signs in the admin, who is the first adviser. Three fictional countries are there from
 the start: `arvenia`, `kestria` and `tolmark`.
 
+There's no rate limit. If you don't trust everyone who can reach the service, put one in front of it.
+
 In another shell, with the same `ADMIN_TOKEN`:
 ```sh
 api() { curl -s "localhost:8080$2" -X "$1" -H "authorization: Bearer $token" \
@@ -74,6 +76,9 @@ given your first one. A token is good for one such call, and any other gets 401.
   passes by adoption, and without `max_generations_abroad`, there's no limit.
 - **A parent** has a `role`, and an `adopted` date if they're adoptive. **An event** is a
   `naturalization` or a `renunciation`.
+- **An adoption** is judged on the child's birth date, though many real laws use the adoption's. So
+  an adopter who renounced between the birth and the adoption still passes the citizenship on, and
+  one who was naturalized in between doesn't.
 - **A record** `proves` a fact, which has a `kind` and a `person`. An `adoption` also names the
   `parent`, and a `naturalization` or a `renunciation` names the `event`.
 - **A report** has an `outcome` (`holds`, `undetermined` or `broken`), its routes under `promising`,

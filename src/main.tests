@@ -433,6 +433,21 @@ test "days that can't be the true ones don't leave a line undetermined" {
   })
 }
 
+test "a line whose steps can each pass, but not together, stays undetermined" {
+  with_server(() => {
+    // He only got it if he was born on the day of his oath, and his child had to come before that.
+    var family = only_applicant("1945/1970")
+    add_parent(edit family, applicant, :father, "dad", "1920/1950")
+    add_parent(edit family, "dad", :mother, "grandma", "1899", "arvenia")
+    naturalize(edit family, "dad", "us", "1948-01-01")
+    expect outcome_in_arvenia(family) == "undetermined"
+
+    family.people["dad"].events = Map()
+    family.people["dad"].born = span("1949-05-01")
+    expect outcome_in_arvenia(family) == "holds"
+  })
+}
+
 test "each step is judged on just the days that it could have been" (seed: u32) {
   with_server(() => {
     var rng = random.new(seed)

@@ -1,5 +1,5 @@
-import ./family { Family, Record, applicant }
-import ./samples { add_parent, naturalize, only_applicant, veldra }
+import ./family { Event, EventKind, Family, Record, applicant }
+import ./samples { add_parent, naturalize, only_applicant, span, veldra }
 
 fn screened(family: Family) -> Report { screen(Ancestry(family), family.records, veldra(), Set()) }
 
@@ -62,4 +62,28 @@ test "a line needs its adoption and the naturalization that starts it" {
     birth_of(applicant),
     adoption_of(applicant, "mom"),
   ]
+}
+
+fn between_birth_and_adoption(mother_born_in: Handle, kind: EventKind) -> Outcome {
+  var family = only_applicant("1990"), country = veldra()
+  country.rules[2].lost_by.add(:renunciation)
+  add_parent(edit family, applicant, :mother, "mom", "1960", mother_born_in, adopted: "1995")
+  family.people["mom"].events["between"] = Event { kind, country: "veldra", date: span("1992") }
+  screen(Ancestry(family), family.records, country, Set()).outcome
+}
+
+test between_birth_and_adoption {
+  "veldra", :renunciation => :holds
+  "us", :naturalization   => :broken
+}
+
+test "two undetermined lines make no sure claim, though one holds on each day" {
+  var family = only_applicant("1940")
+  add_parent(edit family, applicant, :father, "dad", "1910", "veldra")
+  naturalize(edit family, "dad", "us", "1940-07-01")
+  naturalize(edit family, "dad", "veldra", "1940-07-01")
+  expect screened(family).outcome == :undetermined and screened(family).undetermined.size == 2
+
+  family.people[applicant].born = span(each("1940-01/1940-06", "1940-07/1940-12"))
+  expect screened(family).outcome == :holds
 }
