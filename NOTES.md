@@ -7,7 +7,9 @@ None.
 1. Each step is judged by the rule in force on the child's birth date, and by the parent's status on
    that day. What the parent did afterward never takes a claim away.
 2. I'm never told that a line holds, or that it's broken, if an uncertain date could make that
-   wrong. And no step is left undetermined by a date that can't change its verdict.
+   wrong. No step is left undetermined by a date that can't change its verdict. And a date that can't
+   change a line's outcome never leaves that line undetermined, unless its steps can each pass but
+   not together.
 3. One broken line never cancels another that holds, and no line of my ancestry is left out.
 4. A broken line shows where it breaks, and why.
 5. I'm told of every document that a live line still lacks. A missing document never breaks a line.

@@ -448,7 +448,7 @@ test "a line whose steps can each pass, but not together, stays undetermined" {
   })
 }
 
-test "each step is judged on just the days that it could have been" (seed: u32) {
+test "each step and each line is judged on just the days that it could have been" (seed: u32) {
   with_server(() => {
     var rng = random.new(seed)
     (ann, today) = (add_account("ann"), day("2027-03-01"))
@@ -464,6 +464,7 @@ test "each step is judged on just the days that it could have been" (seed: u32) 
 
       report = json.decode<Report>(ann.get("{open_case(ann, family)}/screenings/veldra").body)
       expect model.reported_verdicts(report) == model.possible_verdicts(family, rules, today)
+      expect model.reported_outcomes(report) == model.possible_outcomes(family, rules, today)
     }
   })
 }

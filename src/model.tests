@@ -8,7 +8,7 @@ import ./family { Event, EventKind, Fact, Family, Parentage, Person, Record, Ref
 import ./law { Country, LossCause, ParentRole, Rule }
 import ./lines { Ancestry }
 import ./names { Handle }
-import ./screening { Report, Route }
+import ./screening { Outcome, Report, Route }
 import ./steps { Verdict }
 import ./transmission { Explanation, Step }
 
@@ -266,6 +266,27 @@ pub fn possible_verdicts(family: Family, rules: [Rule], today: Day) -> Map<Text,
 
     if verdicts.find(:breaks) is some(at) { verdicts.truncate(at + 1) }
     found[name_of_line(sample.line, sample.steps)] = verdicts
+  }
+
+  found
+}
+
+// A line is undetermined if dates that are in order can change its outcome, and otherwise only if
+// its steps can each pass but not together.
+pub fn possible_outcomes(family: Family, rules: [Rule], today: Day) -> Map<Text, Outcome> {
+  trials = possible_families(family, today).map(exact => applicant_claims(exact, rules))
+  var found = Map<Text, Outcome>()
+  for which, sample in trials[0] {
+    passes = trials.map(claims => claims[which].steps.map(step => step.verdict == :passes))
+    holding = passes.count(trial => not trial.has(false))
+    can_pass = List.filled_by(sample.steps.size, at => passes.any(trial => trial[at]))
+    found[name_of_line(sample.line, sample.steps)] = if holding == trials.size {
+      :holds
+    } else if holding == 0 and can_pass.has(false) {
+      :broken
+    } else {
+      :undetermined
+    }
   }
 
   found
@@ -532,6 +553,11 @@ pub fn reported_verdicts(report: Report) -> Map<Text, List<Verdict>> {
     if route.breaks_at is some(step) { verdicts.push(step.verdict) }
     (name_of(route), verdicts)
   })
+}
+
+pub fn reported_outcomes(report: Report) -> Map<Text, Outcome> {
+  routes = report.promising + report.undetermined + report.broken
+  Map.of(routes, route => (name_of(route), route.outcome))
 }
 
 fn name_of_obstacle(obstacle: Explanation) -> Text { "{obstacle.reason} {obstacle.event else "-"}" }
