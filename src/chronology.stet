@@ -10,6 +10,9 @@ pub fn narrowed(people: People, today: Day) -> People {
     if dating.fits(people, today) { succeeds and dating.fits(result, today) }
   }
 
+  // No bound is left that another date could tighten.
+  claim if succeeds { is_narrow(result, today) }
+
   // Nothing else changes.
   claim if succeeds {
     (every id, _ in people { result.has(id) })
@@ -20,11 +23,19 @@ pub fn narrowed(people: People, today: Day) -> People {
   var found = copy people
   for id, edit person in found { person.narrow(births[id], today) }
 
+  prove every id, person in found { births.get(id) == person.born }
+  prove every _, person in found { person.is_narrow(today) }
+  prove every id, person in found {
+    every parent, _ in person.parents { comes_before(parent, id, births) }
+  }
+
   found
 }
 
 fn Person.narrow(edit self, born: Span, today: Day) {
   claim if is_within(born, old @born) { @narrows(old self) }
+  claim @born == born
+  claim if (old self).could_be_born_on(born.last, today) { @is_narrow(today) }
   claim every dating: Dating {
     every id: Handle {
       if dating.fits_life(id, old self, today) and born.has(dating.day_of(birth_of(id))) {
@@ -55,6 +66,13 @@ fn possible_births(people: People, today: Day) -> Births {
   }
 
   claim if succeeds { narrows_births(result, people) }
+  claim if succeeds {
+    every id, _ in result { people.has(id) }
+  }
+
+  claim if succeeds {
+    are_early_enough(result, people, today) and follow_parents(result, people)
+  }
 
   var births: Births = Map()
   for id, person in people { births[id] = person.own_birth_days(id, today) }
@@ -63,10 +81,26 @@ fn possible_births(people: People, today: Day) -> Births {
   var is_settled = false
   while not is_settled {
     invariant narrows_births(births, people)
+    invariant are_early_enough(births, people, today)
+    invariant if is_settled { follow_parents(births, people) }
 
+    spec before = births
     is_settled = true
     for id, person in people {
+      invariant if is_settled {
+        identical(births, before) and every done, child in people {
+          _rest.has(done) or every parent, _ in child.parents { comes_before(parent, done, before) }
+        }
+      }
+
+      spec was_settled = is_settled
       for parent, _ in person.parents {
+        invariant if is_settled {
+          was_settled and identical(births, before) and every done, _ in person.parents {
+            _rest.has(done) or comes_before(done, id, before)
+          }
+        }
+
         (older, younger) = (births[parent], births[id])
         if older.first < younger.first and older.last < younger.last { continue }
         if older.first >= younger.last {
@@ -86,6 +120,7 @@ fn possible_births(people: People, today: Day) -> Births {
 // The days of their birth's range that today, their adoptions and their events allow.
 fn Person.own_birth_days(self, id: Handle, today: Day) -> Span {
   claim if succeeds { result.first == @born.first and result.last <= @born.last }
+  claim if succeeds { @could_be_born_on(result.last, today) }
   claim every dating: Dating {
     if dating.fits_life(id, self, today) { succeeds and result.has(dating.day_of(birth_of(id))) }
   }

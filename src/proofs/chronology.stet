@@ -73,3 +73,54 @@ spec fn narrows_births(births: Births, people: People) -> Bool {
 spec fn is_within(inner: Span, outer: Span) -> Bool {
   outer.first <= inner.first and inner.last <= outer.last
 }
+
+// ## Nothing left to narrow
+
+// The first days of all the ranges are in order, and so are the last days.
+pub spec fn is_narrow(people: People, today: Day) -> Bool {
+  every _, person in people {
+    person.is_narrow(today) and every id, _ in person.parents {
+      people.get(id) is some(parent) and is_earlier(parent.born, person.born)
+    }
+  }
+}
+
+spec fn Person.is_narrow(self, today: Day) -> Bool {
+  @born.last <= today
+    and (every _, event in @events { @has_in_life(event.date, today) })
+    and every _, parentage in @parents {
+      parentage.adopted is not some(date) or @has_in_life(date, today)
+    }
+}
+
+spec fn Person.has_in_life(self, date: Span, today: Day) -> Bool {
+  @born.first <= date.first and @born.last <= date.last <= today
+}
+
+spec fn is_earlier(older: Span, younger: Span) -> Bool {
+  older.first < younger.first and older.last < younger.last
+}
+
+spec fn Person.could_be_born_on(self, day: Day, today: Day) -> Bool {
+  day <= today
+    and (every _, event in @events { day <= event.date.last })
+    and every _, parentage in @parents { parentage.adopted is not some(date) or day <= date.last }
+}
+
+spec fn are_early_enough(births: Births, people: People, today: Day) -> Bool {
+  every id, person in people {
+    births.get(id) is some(born) and person.could_be_born_on(born.last, today)
+  }
+}
+
+spec fn follow_parents(births: Births, people: People) -> Bool {
+  every id, person in people {
+    every parent, _ in person.parents { comes_before(parent, id, births) }
+  }
+}
+
+spec fn comes_before(parent: Handle, child: Handle, births: Births) -> Bool {
+  births.get(parent) is some(older)
+    and births.get(child) is some(younger)
+    and is_earlier(older, younger)
+}
