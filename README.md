@@ -102,6 +102,9 @@ A screening first narrows each range of dates, and then judges each line on the 
 Proved of the narrowing:
 - No choice of days that's in order is dropped, and no family that has one is refused for its dates.
 - No range gains a day, and nothing else about the people changes.
+- It drops enough that a date which can't change a line's outcome never leaves that line
+  undetermined, unless its steps can each pass but not together. That is, an undetermined line fails
+  on some choice of days that's in order, and each of its steps passes on some such choice.
 
 Proved of the report that `screen` returns, for all families, records, rules and entered countries:
 - There's one route for each birth or naturalization in the country, of the applicant or an
@@ -124,8 +127,8 @@ Proved of the report that `screen` returns, for all families, records, rules and
 Where the proofs stop:
 - What a line means is written in src/history.stet, and what it rests on in src/screening.stet. Those
   follow NOTES.md's reading of the spec.
-- "Every combination" includes any that are still out of order, where narrowed ranges overlap. So
-  it isn't proved that an undetermined line could really go either way (see NOTES.md's questions).
+- "Every combination" includes any that are still out of order, where narrowed ranges overlap.
+  That's why a line whose steps can each pass, but not together, is undetermined and not broken.
 - They start from a family that has been loaded and accepted, and end before the report is written
   as JSON. They don't say that a screening finishes without a panic.
 
@@ -133,8 +136,8 @@ Only tested:
 - The reasons given for a verdict, whether each is certain, the rules that are named, the dates to
   confirm (that they're enough, and that each matters), and the order of the routes. Random families'
   reports are compared with a model that tries every date.
-- That narrowing drops enough: a family with no choice of days in order is refused, and no step is
-  undetermined because of days that aren't in order. Both are compared with the model.
+- That a family with no choice of days in order is refused, and that each step's verdict is the one
+  for just the days that are in order. Both are compared with the model, as is each line's outcome.
 - That removing the people who aren't linked leaves the rest of a report as it was, where their
   dates narrow nobody else's.
 - Reading dates, and the other reasons for which a family is refused.
