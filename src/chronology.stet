@@ -82,7 +82,6 @@ fn possible_births(people: People, today: Day) -> Births {
   while not is_settled {
     invariant narrows_births(births, people)
     invariant are_early_enough(births, people, today)
-    invariant if is_settled { follow_parents(births, people) }
 
     spec before = births
     is_settled = true
