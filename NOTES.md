@@ -33,7 +33,7 @@ None.
 - The applicant's own birth or naturalization starts a line too, and their own loss breaks one.
 - Before a screening, each range loses the days that can't be in order (below) with the case's other
   dates and today. The report shows what's left, and the case keeps the range that was given.
-- The dates of someone who isn't linked still count for that, as a sister's birth bounds her father's.
+- The dates of someone who isn't linked count too: a sister's birth bounds her father's.
 - A step asks to confirm just the dates that matter. One matters if changing it alone can change the
   step's verdict, on some choice of the others. A step before a line's break still lists its own.
 - An event counts from the start of its day, so it affects a child born on that day. A naturalization

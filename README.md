@@ -14,7 +14,7 @@ the program itself, with `DATABASE_URL` set, and `HOSTS` listing the names that 
 `ADMIN_TOKEN` signs in the admin, who is the first adviser. Three fictional countries are there from
 the start: `arvenia`, `kestria` and `tolmark`.
 
-There's no rate limit. If you don't trust everyone who can reach the service, put one in front of it.
+There's no rate limit. Put one in front of the service unless you trust everyone who can reach it.
 
 In another shell, with the same `ADMIN_TOKEN`:
 ```sh
@@ -65,7 +65,8 @@ A list has `items`, and a `next` to pass as `?after=`. Opening a case can be ret
 
 Others can still act as a client: the admin, who can get a new token for their account at any time,
 and whoever added the account, until its token is replaced. So call `POST /token` as soon as you're
-given your first one. A token is good for one such call, and any other gets 401.
+given your first one. A token is good for one such call, and any other gets 401. Any other write
+that the old token had already begun may still finish, within about three seconds.
 
 - **A handle** names a country, a rule, a person, an event or a record, in up to 40 of `a-z`, `0-9`
   and `-`. The person called `applicant` is the one who's screened.

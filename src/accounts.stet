@@ -49,7 +49,7 @@ fn replace_token(admin: Admin, edit tx: Tx, id: Int) -> http.Response {
 // Signing in comes before the transaction, so the token may have been replaced since. If this went
 // by the account alone, a late request with the old token would take the account back.
 fn replace_own_token(user: SignedIn<Identity>, edit tx: Tx) -> http.Response {
-  used = user.id.token_hash else fail error.forbidden()
+  used = user.id.token_hash else fail error.forbidden()  // The admin's token is a setting.
   token = auth.new_token()
   _ = tx.execute_one<Int>("""
     update {access.own_account(user)} set token_hash = {token.hash}
