@@ -17,6 +17,11 @@ None.
 7. Once I've replaced my token, nobody but me and the admin can get a token for my account.
 8. Everyone in my case is either on a way up from the applicant or listed as not linked. Neither that
    list nor the places without rules changes an outcome, a route or a document needed.
+9. Any day on which an ancestor's unknown loss, in a country to be searched, could break a live route
+   is either covered by my searches or in one of that route's gaps. I'm never asked for a day that's
+   covered.
+10. Searches and `lived_in` never change an outcome, a step or which documents are needed.
+11. Adding a search never adds a day to the gaps, or stops a route from being ready.
 
 ## Other rules
 - A loss is judged by the rule in force on the event's day, so a later law neither restores nor
@@ -25,8 +30,12 @@ None.
   only decides whether the child was young enough.
 - Two undetermined lines never make a sure claim, even if one or the other holds on every day.
 - A line whose steps can each pass, but not together, stays undetermined.
-- No document is asked for to show that nothing happened. Someone with no events is taken never to
-  have naturalized or renounced.
+- A line is judged as if nothing happened but the events that are entered. Searches are asked for to
+  show that, for each ancestor on a live route, and a route isn't ready without them.
+- A place in `lived_in` is searched even if it's the ancestor's own birthplace. The list is kept as
+  it's given, and a repeat counts toward its five places but is searched once.
+- Searches contradict an event only by covering every day that was given for it, even days that
+  narrowing drops. The refusal names the event, whichever change came last.
 - A line starts with a birth or a naturalization in the country. Nobody is presumed to be a citizen
   without one, so a rule set whose first rule has no `birthright` helps only the naturalized.
 - A branch with neither is reported once, from its furthest known ancestor, as broken.
@@ -49,7 +58,8 @@ None.
 - A record is the client's word that they hold a document. Nothing is uploaded or verified, and a
   record stays when its date, its place or the person's parents are corrected. A change that removes
   its event or adoption is refused.
-- Routes that lack the fewest documents come first, and then those from the nearer ancestor.
+- Routes with the fewest documents plus entries in `searches_needed` come first, and then those from
+  the nearer ancestor. The report's documents follow its routes, so a search can change their order.
 - A family is refused if someone is their own ancestor or has two birth mothers or fathers, or if no
   choice of its dates is in order: each parent born before their child, nothing in a life before its
   birth, and nothing after today. Where several dates clash, the refusal names one link among them.
@@ -61,5 +71,6 @@ None.
 - A token's replacement ignores an `idempotency-key`. Whoever loses the reply has to ask the admin.
 - There's no limit on a client's rate of requests, or on their idempotency keys, which last a day.
 - The limits are 30 rules for a country, 100 cases for an account, and 6 parents and 10 events for a
-  person. A case has up to 200 people, 1000 records, 12 generations above the applicant and 500
-  lines, counting each way up to an ancestor once, and once more for each of their naturalizations.
+  person. A case has up to 200 people, 1000 records, 300 searches, 12 generations above the
+  applicant and 500 lines, counting each way up to an ancestor once, and once more for each of their
+  naturalizations.
