@@ -113,5 +113,9 @@ pub Migrations is db.Schema {
           foreign key (case_id, person, event) references event initially deferred)
         """,
     ),
+    db.step(
+      "add_lived_in",
+      "alter table person add column lived_in text[] not null default array[]::text[]",
+    ),
   ]
 }

@@ -22,10 +22,12 @@ pub data Person is Json {
   name: Name,
   born: Span,
   born_in: Handle,
+  lived_in: Residences = [],
   parents: Parents = Map(),
   events: Events = Map(),
 }
 
+pub type Residences = List<Handle> where it.size <= 5, "can't have more than 5 places"
 pub type Parents = Map<Handle, Parentage> where it.size <= 6, "can't have more than 6 parents"
 pub type Events = Map<Handle, Event> where it.size <= 10, "can't have more than 10 events"
 
@@ -67,13 +69,13 @@ pub fn event_of(person: Handle, event: Handle, kind: EventKind) -> Fact {
 }
 
 pub spec fn Person.has_place(self, place: Handle) -> Bool {
-  @born_in == place or any _, event in @events { event.country == place }
+  @born_in == place or @lived_in.has(place) or any _, event in @events { event.country == place }
 }
 
 pub fn Person.places(self) -> List<Handle> {
   claim every place: Handle { result.has(place) == @has_place(place) }
 
-  [@born_in] + @events.map((_, event) => event.country)
+  [@born_in] + @lived_in + @events.map((_, event) => event.country)
 }
 
 // Returns none if the family has no such fact.

@@ -5,11 +5,18 @@ import time
 import server/db { Tx }
 import ./access { FamilyRows, OwnFamily }
 import ./dates { Day, Span }
-import ./family { Event, Family, Parentage, Person, Record, Refusal }
+import ./family { Event, Family, Parentage, Person, Record, Refusal, Residences }
 import ./lines { Ancestry }
 import ./names { Handle, Name }
 
-data PersonRow is Row { handle: Handle, name: Name, born: Span, born_in: Handle }
+data PersonRow is Row {
+  handle: Handle,
+  name: Name,
+  born: Span,
+  born_in: Handle,
+  lived_in: Residences,
+}
+
 data ParentageRow is Row { child: Handle, parent: Handle, parentage: Parentage }
 data EventRow is Row { person: Handle, handle: Handle, event: Event }
 data RecordRow is Row { handle: Handle, record: Record }
@@ -18,7 +25,12 @@ data RecordRow is Row { handle: Handle, record: Record }
 pub fn load(edit tx: Tx, rows: FamilyRows) -> Family {
   var family = Family { people: Map() }
   for row in tx.all<PersonRow>("select * from {rows.people} order by handle") {
-    family.people[row.handle] = Person { name: row.name, born: row.born, born_in: row.born_in }
+    family.people[row.handle] = Person {
+      name: row.name,
+      born: row.born,
+      born_in: row.born_in,
+      lived_in: row.lived_in,
+    }
   }
 
   if family.people.is_empty() { fail error.not_found() }
@@ -81,6 +93,7 @@ fn insert(edit tx: Tx, rows: OwnFamily, family: Family) {
       name: person.name,
       born: person.born,
       born_in: person.born_in,
+      lived_in: person.lived_in,
     })
 
     parentages += person.parents.map((parent, parentage) => ParentageRow {

@@ -192,6 +192,7 @@ fn small_family() -> Family {
   var family = only_applicant("1990-05-01")
   add_parent(edit family, applicant, :mother, "mom", "1958/1960", "kestria", adopted: "1991-02")
   naturalize(edit family, "mom", "us", "1985")
+  family.people["mom"].lived_in = ["us", "ca"]
   family.records["decree"] = Record { proves: adoption_of(applicant, "mom"), description: "Decree" }
   family
 }
@@ -526,6 +527,21 @@ test "a misspelt country of renunciation is listed, though the line holds" {
   })
 }
 
+test "a person has lived in up to five places, which are listed if they have no rules" {
+  with_server(() => {
+    ann = add_account("ann")
+    var family = with_father_born_in("arvenia")
+    family.people["dad"].lived_in = ["peru", "kestria", "null", "canada", "peru"]
+    path = open_case(ann, family)
+    expect passed_over(ann, path) == `holds [] ["canada","null","peru","us"]`
+
+    sixth = json.encode(family.people["dad"]).replace(`"canada"`, `"canada","chile"`)
+    reply = ann.put("{path}/people/dad", sixth)
+    expect reply.status() == 400 and reply.text_at("field") == "lived_in"
+    expect read_case(ann, path) == family
+  })
+}
+
 test "someone who's entered, but isn't an ancestor, is listed as not linked" {
   with_server(() => {
     ann = add_account("ann")
@@ -697,6 +713,7 @@ fn set_up_customer(name: Str) -> Customer {
   add_parent(edit family, applicant, :father, father, "1950", "kestria")
   naturalize(edit family, applicant, "ca", "2015")
   family.people[applicant].name = name
+  family.people[applicant].lived_in = ["us", "ca"]
   family.people[applicant].events["quit"] = Event {
     kind: :renunciation,
     country: "us",

@@ -191,6 +191,7 @@ pub fn places_without_rules(family: Family, entered: [Handle]) -> List<Handle> {
   var found = List<Handle>()
   for id in with_ancestors("applicant", family) {
     found.push_unique(family.people[id].born_in)
+    for place in family.people[id].lived_in { found.push_unique(place) }
     for _, event in family.people[id].events { found.push_unique(event.country) }
   }
 
@@ -513,6 +514,7 @@ pub fn scattered_family(edit rng: Rng, places: [Handle]) -> Family {
   for at, id in ids {
     born = some_days(edit rng, -10 * at, 1)
     var person = Person { name: id, born, born_in: places[rng.below(places.size)] }
+    person.lived_in = List.filled_by(rng.below(3), _ => places[rng.below(places.size)])
     for parent in ids[at + 1..] {
       if rng.below(2) == 0 { continue }
       role = ParentRole.all[rng.below(2)]

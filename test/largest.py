@@ -55,6 +55,7 @@ def largest_person(parents):
         "name": LONG_NAME,
         "born": ANY_DAY,
         "born_in": COUNTRY,
+        "lived_in": [COUNTRY] * 5,
         "parents": {parent: {"role": "mother", "adopted": ANY_DAY} for parent in parents},
         "events": {handle(f"event-{at}-"): dict(event) for at in range(10)},
     }
@@ -87,11 +88,12 @@ def longest_family():
 
 
 def most_traveled_family():
-    """All 200 people are linked, and no two of their 2,200 places are the same."""
+    """All 200 people are linked, and no two of their 3,200 places are the same."""
     names = ["applicant"] + [handle(f"forebear-{at}-") for at in range(199)]
     people = {name: largest_person(names[6 * at + 1:][:6]) for at, name in enumerate(names)}
     for at, person in enumerate(people.values()):
         person["born_in"] = handle(f"place-{at}-")
+        person["lived_in"] = [handle(f"home-{at}-{number}-") for number in range(5)]
         for number, event in enumerate(person["events"].values()):
             event["country"] = handle(f"place-{at}-{number}-")
     return {"people": people}
@@ -144,7 +146,7 @@ def run():
 
     case = f"/cases/{call(client, 'POST', '/cases', 201, most_traveled_family())['id']}"
     places = call(client, "GET", f"{case}/screenings/{COUNTRY}", 200)["places_without_rules"]
-    assert len(places) == 2200 and places == sorted(places)
+    assert len(places) == 3200 and places == sorted(places)
     call(ADMIN, "DELETE", f"/countries/{COUNTRY}", 204)
 
 

@@ -38,6 +38,7 @@ spec fn Dating.fits_births(self, births: Births) -> Bool {
 pub spec fn Person.narrows(self, given: Person) -> Bool {
   @name == given.name
     and @born_in == given.born_in
+    and @lived_in == given.lived_in
     and is_within(@born, given.born)
     and narrows_events(@events, given.events)
     and narrows_parents(@parents, given.parents)
