@@ -146,6 +146,15 @@ Records is tables.OfParent {
   parent_column = "case_id"
 }
 
+pub type Searches {}
+
+Searches is tables.OfParent {
+  Parent = Cases
+  name = "search"
+  outlives = ["country"]
+  parent_column = "case_id"
+}
+
 // An adviser reads every case, and a client reads their own.
 pub fn seen_cases(user: MaybeStaff<Identity>) -> sql.Rows<Cases> {
   adviser = user.staff else return Cases.readable(user.caller.owner())
@@ -161,6 +170,7 @@ pub data FamilyRows {
   parentages: sql.Rows<Parentages>,
   events: sql.Rows<Events>,
   records: sql.Rows<Records>,
+  searches: sql.Rows<Searches>,
 }
 
 pub fn seen_family(user: MaybeStaff<Identity>, case_id: Int) -> FamilyRows {
@@ -175,6 +185,7 @@ pub fn seen_family(user: MaybeStaff<Identity>, case_id: Int) -> FamilyRows {
     parentages: Parentages.under(cases).readable().where("case_id = {case_id}"),
     events: Events.under(cases).readable().where("case_id = {case_id}"),
     records: Records.under(cases).readable().where("case_id = {case_id}"),
+    searches: Searches.under(cases).readable().where("case_id = {case_id}"),
   }
 }
 
@@ -183,6 +194,7 @@ pub data OwnFamily {
   parentages: sql.Writable<Parentages>,
   events: sql.Writable<Events>,
   records: sql.Writable<Records>,
+  searches: sql.Writable<Searches>,
 }
 
 pub fn OwnFamily.read_only(self) -> FamilyRows {
@@ -191,6 +203,7 @@ pub fn OwnFamily.read_only(self) -> FamilyRows {
     parentages: @parentages.read_only(),
     events: @events.read_only(),
     records: @records.read_only(),
+    searches: @searches.read_only(),
   }
 }
 
@@ -201,5 +214,6 @@ pub fn own_family(owner: SignedIn<Identity>, case_id: Int) -> OwnFamily {
     parentages: Parentages.under(cases).writable().under_parent(case_id),
     events: Events.under(cases).writable().under_parent(case_id),
     records: Records.under(cases).writable().under_parent(case_id),
+    searches: Searches.under(cases).writable().under_parent(case_id),
   }
 }

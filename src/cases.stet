@@ -9,7 +9,7 @@ import server/row
 import server/verbs { Verbs }
 import ./access { Identity }
 import ./countries
-import ./family { Family, Person, Record, narrowed }
+import ./family { Family, Person, Record, Search, narrowed }
 import ./family_store
 import ./lines { Ancestry }
 import ./names { Handle }
@@ -29,6 +29,8 @@ pub fn add_routes(edit router: http.Router<Identity>) {
   router.change("DELETE /cases/:id/people/:handle", delete_person)
   router.change("PUT /cases/:id/records/:handle", put_record)
   router.change("DELETE /cases/:id/records/:handle", delete_record)
+  router.change("PUT /cases/:id/searches/:handle", put_search)
+  router.change("DELETE /cases/:id/searches/:handle", delete_search)
   router.read("GET /cases/:id/screenings/:country", screen_case)
 }
 
@@ -91,7 +93,7 @@ fn screen_case(
   }))
 }
 
-// ## People and records
+// ## People, records and searches
 
 fn put_person(client: SignedIn<Identity>, edit tx: Tx, id: Int, handle: Handle, person: Person) {
   family_store.change(
@@ -119,5 +121,19 @@ fn put_record(client: SignedIn<Identity>, edit tx: Tx, id: Int, handle: Handle, 
 fn delete_record(client: SignedIn<Identity>, edit tx: Tx, id: Int, handle: Handle) {
   family_store.change(edit tx, access.own_family(client, id), family => {
     _ = error.found(family.records.swap_remove(handle))
+  })
+}
+
+fn put_search(client: SignedIn<Identity>, edit tx: Tx, id: Int, handle: Handle, search: Search) {
+  family_store.change(
+    edit tx,
+    access.own_family(client, id),
+    family => family.searches[handle] = search,
+  )
+}
+
+fn delete_search(client: SignedIn<Identity>, edit tx: Tx, id: Int, handle: Handle) {
+  family_store.change(edit tx, access.own_family(client, id), family => {
+    _ = error.found(family.searches.swap_remove(handle))
   })
 }

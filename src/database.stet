@@ -117,5 +117,20 @@ pub Migrations is db.Schema {
       "add_lived_in",
       "alter table person add column lived_in text[] not null default array[]::text[]",
     ),
+    db.step(
+      "create_search",
+      """
+        create table search (
+          case_id bigint not null references client_case on delete cascade,
+          handle text collate "C" not null,
+          person text collate "C" not null,
+          kind text not null check (kind in ('naturalization', 'renunciation')),
+          country text not null,
+          description text not null,
+          covers text not null,
+          primary key (case_id, handle),
+          foreign key (case_id, person) references person initially deferred)
+        """,
+    ),
   ]
 }

@@ -10,13 +10,15 @@ import ./names { Handle, Name }
 // The person whose claim is screened.
 pub const applicant: Handle = "applicant"
 
-pub data Family is Json { people: People, records: Records = Map() }
+pub data Family is Json { people: People, records: Records = Map(), searches: Searches = Map() }
 
 pub type People = Map<Handle, Person>
 pub type Records = Map<Handle, Record>
+pub type Searches = Map<Handle, Search>
 
 const max_people = 200
 const max_records = 1000
+const max_searches = 300
 
 pub data Person is Json {
   name: Name,
@@ -54,6 +56,15 @@ pub data Fact is Json, Row {
 
 // A document that the client holds.
 pub data Record is Json, Row { proves: Fact, description: Name }
+
+// A certificate that a search found no record of such an event, on any day that it covers.
+pub data Search is Json, Row {
+  person: Handle,
+  kind: EventKind,
+  country: Handle,
+  description: Name,
+  covers: Span,
+}
 
 pub fn birth_of(person: Handle) -> Fact { Fact { kind: :birth, person } }
 
@@ -96,20 +107,22 @@ pub fn Family.date_of(self, fact: Fact) -> Span? {
   }
 }
 
-// The people and records that aren't just the same in the other family.
+// The people, records and searches that aren't just the same in the other family.
 pub fn Family.without(self, other: Family) -> Family {
   var rest = copy self
   rest.people.retain((id, person) => other.people.get(id) != person)
   rest.records.retain((id, record) => other.records.get(id) != record)
+  rest.searches.retain((id, search) => other.searches.get(id) != search)
   rest
 }
 
-// Removes them as anyone's parent too, and the records that name them.
+// Removes them as anyone's parent too, and the records and searches that name them.
 pub fn Family.remove_person(edit self, id: Handle) {
   @people.retain((other, _) => other != id)
   for _, edit child in @people { child.parents.retain((parent, _) => parent != id) }
 
   @records.retain((_, record) => record.proves.person != id and record.proves.parent != id)
+  @searches.retain((_, search) => search.person != id)
 }
 
 // ## Families that are refused
@@ -123,8 +136,10 @@ pub table Flaw         | message: Literal {
   before_birth         | "this can't have happened before the person was born"
   in_future            | "this date hasn't come yet"
   unknown_fact         | "this record is of something that isn't in the case"
+  unknown_person       | "this search is of someone who isn't in the case"
   too_many_people      | "a case can't have more than 200 people"
   too_many_records     | "a case can't have more than 1000 records"
+  too_many_searches    | "a case can't have more than 300 searches"
   too_many_lines       | "a case can't have more than 500 lines"
   too_many_generations | "a line can't go back more than 12 generations"
 }
@@ -136,6 +151,7 @@ pub data Refusal { flaw: Flaw, field: Text }
 pub fn Family.check(self, today: Day) {
   if @people.size > max_people { fail Refusal { flaw: :too_many_people, field: "people" } }
   if @records.size > max_records { fail Refusal { flaw: :too_many_records, field: "records" } }
+  if @searches.size > max_searches { fail Refusal { flaw: :too_many_searches, field: "searches" } }
   if not @people.has(applicant) { fail Refusal { flaw: :no_applicant, field: "people" } }
 
   for id, person in @people {
@@ -156,6 +172,18 @@ pub fn Family.check(self, today: Day) {
     if @date_of(record.proves) is none {
       fail Refusal { flaw: :unknown_fact, field: "records.{id}" }
     }
+  }
+
+  @check_searches(today)
+}
+
+fn Family.check_searches(self, today: Day) {
+  for id, search in @searches {
+    if not @people.has(search.person) {
+      fail Refusal { flaw: :unknown_person, field: "searches.{id}" }
+    }
+
+    if search.covers.last > today { fail Refusal { flaw: :in_future, field: "searches.{id}" } }
   }
 }
 

@@ -1,4 +1,4 @@
-import ./samples { add_parent, day, link, naturalize, only_applicant }
+import ./samples { add_parent, day, link, naturalize, only_applicant, search_of }
 
 fn Family.verdict(self) -> Text {
   @check(today: day("2027-03-01")) catch refusal { return "{refusal.flaw} at {refusal.field}" }
@@ -80,6 +80,19 @@ test is_recordable {
   event_of("mom", "oath-ca", :renunciation)     => false
   event_of("dad", "oath-ca", :naturalization)   => false
   Fact { kind: :naturalization, person: "mom" } => false
+}
+
+fn with_search(person: Handle, covers: Str) -> Text {
+  var family = only_applicant("1990")
+  family.searches["paper"] = search_of(person, :naturalization, "ca", covers)
+  family.verdict()
+}
+
+test with_search {
+  "applicant", "0000/1950"       => "ok"
+  "applicant", "1990/2027-03-01" => "ok"
+  "applicant", "1990/2027-03-02" => "in_future at searches.paper"
+  "nobody", "1990"               => "unknown_person at searches.paper"
 }
 
 test "a case has room for 200 people and 1000 records" {

@@ -1,11 +1,11 @@
-// Keeps a family in its four tables. Only a family that can be screened is ever saved.
+// Keeps a family in its five tables. Only a family that can be screened is ever saved.
 import error
 import sql { Row }
 import time
 import server/db { Tx }
 import ./access { FamilyRows, OwnFamily }
 import ./dates { Day, Span }
-import ./family { Event, Family, Parentage, Person, Record, Refusal, Residences }
+import ./family { Event, Family, Parentage, Person, Record, Refusal, Residences, Search }
 import ./lines { Ancestry }
 import ./names { Handle, Name }
 
@@ -20,6 +20,7 @@ data PersonRow is Row {
 data ParentageRow is Row { child: Handle, parent: Handle, parentage: Parentage }
 data EventRow is Row { person: Handle, handle: Handle, event: Event }
 data RecordRow is Row { handle: Handle, record: Record }
+data SearchRow is Row { handle: Handle, search: Search }
 
 // Fails with 404 if there are no such rows, since every case has its applicant.
 pub fn load(edit tx: Tx, rows: FamilyRows) -> Family {
@@ -47,6 +48,10 @@ pub fn load(edit tx: Tx, rows: FamilyRows) -> Family {
     family.records[row.handle] = row.record
   }
 
+  for row in tx.all<SearchRow>("select * from {rows.searches} order by handle") {
+    family.searches[row.handle] = row.search
+  }
+
   family
 }
 
@@ -56,8 +61,8 @@ pub fn add(edit tx: Tx, rows: OwnFamily, family: Family) {
   insert(edit tx, rows, family)
 }
 
-// Edits a family, and writes the people and records that differ. It fails with 422 if the result
-// is refused. The whole family is read, so two changes that clash can't both commit.
+// Edits a family, and writes the people, records and searches that differ. It fails with 422 if the
+// result is refused. The whole family is read, so two changes that clash can't both commit.
 pub fn change(edit tx: Tx, rows: OwnFamily, apply: fn(edit Family) fails error.Error) {
   before = load(edit tx, rows.read_only())
   var after = copy before
@@ -112,6 +117,11 @@ fn insert(edit tx: Tx, rows: OwnFamily, family: Family) {
     handle,
     record,
   }))
+
+  _ = tx.insert_all(rows.searches, family.searches.map((handle, search) => SearchRow {
+    handle,
+    search,
+  }))
 }
 
 fn delete(edit tx: Tx, rows: OwnFamily, family: Family) {
@@ -120,4 +130,5 @@ fn delete(edit tx: Tx, rows: OwnFamily, family: Family) {
   tx.execute("delete from {rows.parentages} where child = any({people})")
   tx.execute("delete from {rows.events} where person = any({people})")
   tx.execute("delete from {rows.records} where handle = any({family.records.keys()})")
+  tx.execute("delete from {rows.searches} where handle = any({family.searches.keys()})")
 }

@@ -9,13 +9,13 @@ import server/request_search
 import server/scenarios { TestClient, anonymous, kill, start }
 import server/test_db
 import server/two_worlds
-import ./family { Event, Fact, Family, Person, Record, adoption_of, applicant, event_of }
+import ./family { Event, Fact, Family, Person, Record, Search, adoption_of, applicant, event_of }
 import ./law { Country, Rule, Rules }
 import ./lines { Ancestry }
 import ./model
 import ./names { Handle }
 import ./samples {
-  add_parent, day, generous, link, naturalize, only_applicant, sample_law, span, veldra,
+  add_parent, day, generous, link, naturalize, only_applicant, sample_law, search_of, span, veldra,
 }
 import ./screening { Report }
 import ./serving { add_account, admin, open_case, server_keys, with_token }
@@ -187,13 +187,14 @@ test "rules that leave some days uncovered are refused" {
   })
 }
 
-// It has a row in each of the four tables.
+// It has a row in each of the five tables.
 fn small_family() -> Family {
   var family = only_applicant("1990-05-01")
   add_parent(edit family, applicant, :mother, "mom", "1958/1960", "kestria", adopted: "1991-02")
   naturalize(edit family, "mom", "us", "1985")
   family.people["mom"].lived_in = ["us", "ca"]
   family.records["decree"] = Record { proves: adoption_of(applicant, "mom"), description: "Decree" }
+  family.searches["kept"] = search_of("mom", :renunciation, "kestria", "1950/1979")
   family
 }
 
@@ -210,6 +211,7 @@ test "a case outlasts a restart, and leaves nothing behind when it's deleted" {
     expect ann.delete(path).status() == 204
     expect ann.get(path).status() == 404
     expect test_db.rows("select handle from person").is_empty()
+    expect test_db.rows("select handle from search").is_empty()
   })
 }
 
@@ -232,6 +234,8 @@ test "neither an adviser nor another client changes any part of a case" {
       replies = [
         other.put("{path}/people/aunt", json.encode(family.people["mom"])),
         other.put("{path}/records/copy", json.encode(family.records["decree"])),
+        other.put("{path}/searches/copy", json.encode(family.searches["kept"])),
+        other.delete("{path}/searches/kept"),
         other.delete("{path}/records/decree"),
         other.delete("{path}/people/mom"),
       ]
@@ -294,7 +298,7 @@ test "an account's cases stop at the quota" {
   })
 }
 
-test "a case is built and corrected one person or record at a time" {
+test "a case is built and corrected one person, record or search at a time" {
   with_server(() => {
     (ann, wanted) = (add_account("ann"), small_family())
     path = open_case(ann, only_applicant("1990"))
@@ -303,9 +307,10 @@ test "a case is built and corrected one person or record at a time" {
     }
 
     expect ann.put("{path}/records/decree", json.encode(wanted.records["decree"])).status() == 204
+    expect ann.put("{path}/searches/kept", json.encode(wanted.searches["kept"])).status() == 204
     expect read_case(ann, path) == wanted
 
-    // Replacing a person keeps their children and their records.
+    // Replacing a person keeps their children, their records and their searches.
     var corrected = copy wanted
     corrected.people["mom"].born = span("1959-09-09")
     naturalize(edit corrected, "mom", "us", "1986")
@@ -315,10 +320,17 @@ test "a case is built and corrected one person or record at a time" {
     expect ann.delete("{path}/records/decree").status() == 204
     expect ann.delete("{path}/records/decree").status() == 404
     expect read_case(ann, path).records.is_empty()
+
+    longer = search_of("mom", :renunciation, "kestria", "1950/1990")
+    expect ann.put("{path}/searches/kept", json.encode(longer)).status() == 204
+    expect read_case(ann, path).searches.values() == [longer]
+    expect ann.delete("{path}/searches/kept").status() == 204
+    expect ann.delete("{path}/searches/kept").status() == 404
+    expect read_case(ann, path).searches.is_empty()
   })
 }
 
-test "deleting a person takes their links and records along" {
+test "deleting a person takes their links, records and searches along" {
   with_server(() => {
     ann = add_account("ann")
     path = open_case(ann, small_family())
@@ -337,6 +349,25 @@ test "a change that's refused leaves the case as it was" {
     expect ann.delete("{path}/people/applicant").text_at("code") == "no_applicant"
     expect admin().put("{path}/people/aunt", orphan).status() == 404
     expect read_case(ann, path) == small_family()
+  })
+}
+
+test "a search that can't be true, or is one too many, is refused" {
+  with_server(() => {
+    ann = add_account("ann")
+    var family = small_family()
+    for n in 1..300 { family.searches["copy-{n}"] = family.searches["kept"] }
+
+    (path, body) = (open_case(ann, family), json.encode(family.searches["kept"]))
+    refusals = [
+      ann.put("{path}/searches/kept", body.replace("mom", "nobody")),
+      ann.put("{path}/searches/kept", body.replace("1950/1979", "1899/9999")),
+      ann.put("{path}/searches/extra", body),
+    ]
+    expect refusals.map(reply => "{reply.status()} {reply.text_at("code")}")
+      == ["422 unknown_person", "422 in_future", "422 too_many_searches"]
+    expect ann.put("{path}/searches/kept", body.replace("renunciation", "birth")).status() == 400
+    expect read_case(ann, path) == family
   })
 }
 
@@ -671,9 +702,21 @@ test "whatever fails, a case that's sent again is opened once, and whole" {
   })
 }
 
+// The access test knows an id by its value, so it would take one client's case 2 for another's
+// account 2.
+fn with_distinct_ids(scene: fn()) {
+  inserts: List<Sql> = ["alter sequence client_case_id_seq restart with 501"]
+  test_db.run(main, database.Migrations.steps, inserts: inserts, scene)
+}
+
 test "each route keeps clients apart, and keeps them from the advisers' work" {
   set_time_limit(5m)
-  access_test.run(with_server, set_up_customer, [:shared("/countries/*")], read_rows: test_db.rows)
+  access_test.run(
+    with_distinct_ids,
+    set_up_customer,
+    [:shared("/countries/*")],
+    read_rows: test_db.rows,
+  )
 }
 
 test "no reply to another client depends on who is in a family" {
@@ -694,6 +737,8 @@ test "no reply to another client depends on who is in a family" {
       _ = bob.put("{path}/people/twin", json.encode(small_family().people[applicant]))
       _ = bob.put("{path}/records/copy", json.encode(small_family().records["decree"]))
       _ = bob.delete("{path}/records/decree")
+      _ = bob.put("{path}/searches/copy", json.encode(small_family().searches["kept"]))
+      _ = bob.delete("{path}/searches/kept")
       worlds.also_get(["{path}/screenings/arvenia", "{path}/screenings/kestria"])
     }
 
@@ -723,6 +768,8 @@ fn set_up_customer(name: Str) -> Customer {
   for id, event in family.people[applicant].events {
     proves = event_of(applicant, id, event.kind)
     family.records[id] = Record { proves, description: "A certificate for {name}" }
+    search = search_of(applicant, event.kind, event.country, "1950/1970")
+    family.searches["no-{id}"] = Search { ..search, description: "A search for {name}" }
   }
 
   path = open_case(client, family)
@@ -738,6 +785,11 @@ fn set_up_customer(name: Str) -> Customer {
   expect client.delete("{path}/people/triplet").status() == 204
   for id, record in family.records {
     expect client.put("{path}/records/{id}", json.encode(record)).status() == 204
+  }
+
+  for id, search in family.searches {
+    body = json.encode(Search { ..search, person: father })
+    expect client.put("{path}/searches/{id}", body).status() == 204
   }
 
   expect client.get("{path}/screenings/kestria").contains(father)

@@ -1,7 +1,7 @@
 // The two kinds of name that callers choose.
 
-// What a country, a rule, a person, an event or a record goes by in paths and in reports. It has
-// one spelling, so that "US" and "us" can't be taken for two countries.
+// What a country, a rule, a person, an event, a record or a search goes by in paths and in reports.
+// It has one spelling, so that "US" and "us" can't be taken for two countries.
 pub type Handle = Text where is_handle(it), "must be 1 to 40 lower-case letters, digits or hyphens"
 
 fn is_handle(text: Str) -> Bool {

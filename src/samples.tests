@@ -1,7 +1,7 @@
 // Short ways for tests to write the core's values.
 import time { Date }
 import ./dates { Day, Span }
-import ./family { Event, Family, Parentage, Person, applicant }
+import ./family { Event, EventKind, Family, Parentage, Person, Search, applicant }
 import ./law { Country, LossCause, ParentRole, Rule, Rules }
 import ./names { Handle }
 
@@ -74,4 +74,8 @@ pub fn link(
 pub fn naturalize(edit family: Family, person: Handle, country: Handle, date: Str) {
   event = Event { kind: :naturalization, country, date: span(date) }
   family.people[person].events["oath-{country}"] = event
+}
+
+pub fn search_of(person: Handle, kind: EventKind, country: Handle, covers: Str) -> Search {
+  Search { person, kind, country, description: "No record found", covers: span(covers) }
 }
