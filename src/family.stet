@@ -6,6 +6,7 @@ import sql { Row }
 import ./dates { Day, Span }
 import ./law { ParentRole }
 import ./names { Handle, Name }
+import ./runs { uncovered }
 
 // The person whose claim is screened.
 pub const applicant: Handle = "applicant"
@@ -64,6 +65,21 @@ pub data Search is Json, Row {
   country: Handle,
   description: Name,
   covers: Span,
+}
+
+// What a search looks for.
+pub data Subject { person: Handle, kind: EventKind, country: Handle }
+
+// Those of the days that no search for the subject covers.
+pub fn Subject.unsearched(self, days: [Span], searches: Searches) -> List<Span> {
+  var covered = List<Span>()
+  for _, search in searches {
+    if search.person == @person and search.kind == @kind and search.country == @country {
+      covered.push(search.covers)
+    }
+  }
+
+  uncovered(days, covered)
 }
 
 pub fn birth_of(person: Handle) -> Fact { Fact { kind: :birth, person } }
@@ -137,6 +153,7 @@ pub table Flaw         | message: Literal {
   in_future            | "this date hasn't come yet"
   unknown_fact         | "this record is of something that isn't in the case"
   unknown_person       | "this search is of someone who isn't in the case"
+  contradicted         | "searches cover every day that's given for this event"
   too_many_people      | "a case can't have more than 200 people"
   too_many_records     | "a case can't have more than 1000 records"
   too_many_searches    | "a case can't have more than 300 searches"
@@ -184,6 +201,15 @@ fn Family.check_searches(self, today: Day) {
     }
 
     if search.covers.last > today { fail Refusal { flaw: :in_future, field: "searches.{id}" } }
+  }
+
+  for id, person in @people {
+    for name, event in person.events {
+      subject = Subject { person: id, kind: event.kind, country: event.country }
+      if subject.unsearched([event.date], @searches).is_empty() {
+        fail Refusal { flaw: :contradicted, field: "people.{id}.events.{name}" }
+      }
+    }
   }
 }
 

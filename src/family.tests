@@ -95,6 +95,23 @@ test with_search {
   "nobody", "1990"               => "unknown_person at searches.paper"
 }
 
+fn against_oath(date: Str, person: Handle, kind: EventKind, country: Handle) -> Text {
+  var family = only_applicant("1990")
+  add_parent(edit family, applicant, :mother, "mom", "1960")
+  naturalize(edit family, "mom", "ca", date)
+  family.searches["paper"] = search_of(person, kind, country, "1960/1985")
+  family.verdict()
+}
+
+test against_oath {
+  "1960/1985", "mom", :naturalization, "ca"       => "contradicted at people.mom.events.oath-ca"
+  "1985/1986-01-01", "mom", :naturalization, "ca" => "ok"
+  "1959/1985", "mom", :naturalization, "ca"       => "ok"
+  "1985", "applicant", :naturalization, "ca"      => "ok"
+  "1985", "mom", :renunciation, "ca"              => "ok"
+  "1985", "mom", :naturalization, "us"            => "ok"
+}
+
 test "a case has room for 200 people and 1000 records" {
   var family = only_applicant("1990")
   for n in 1..200 { family.people["cousin-{n}"] = family.people[applicant] }

@@ -9,7 +9,9 @@ import server/request_search
 import server/scenarios { TestClient, anonymous, kill, start }
 import server/test_db
 import server/two_worlds
-import ./family { Event, Fact, Family, Person, Record, Search, adoption_of, applicant, event_of }
+import ./family {
+  Event, Fact, Family, Person, Record, Search, adoption_of, applicant, birth_of, event_of,
+}
 import ./law { Country, Rule, Rules }
 import ./lines { Ancestry }
 import ./model
@@ -392,11 +394,16 @@ test "two changes at once can't make a cycle between them" {
   })
 }
 
-// Her grandfather naturalized in the year of her father's birth.
-fn arvenian_family() -> Family {
+fn emigrant_family() -> Family {
   var family = only_applicant("1962-04-12")
   add_parent(edit family, applicant, :father, "dad", "1931-06-02")
   add_parent(edit family, "dad", :father, "grandpa", "1899", "arvenia")
+  family
+}
+
+// Her grandfather naturalized in the year of her father's birth.
+fn arvenian_family() -> Family {
+  var family = emigrant_family()
   naturalize(edit family, "grandpa", "us", "1931")
   family
 }
@@ -634,6 +641,58 @@ test "a report lists just what its screening passed over" (seed: u32) {
       expect admin().put("/countries/{code}", rule_set([generous("only")])).status() == 204
       entered.push(code)
     }
+  })
+}
+
+fn with_births_on_record(take family: Family) -> Family {
+  for id, _ in family.people {
+    family.records[id] = Record { proves: birth_of(id), description: "Birth certificate" }
+  }
+
+  family
+}
+
+fn usual_family() -> Family { with_births_on_record(emigrant_family()) }
+
+fn with_oath(date: Str) -> Family {
+  var family = usual_family()
+  naturalize(edit family, "grandpa", "us", date)
+  family
+}
+
+fn no_oath(covers: Str) -> Search { search_of("grandpa", :naturalization, "us", covers) }
+
+test "whichever change makes searches contradict an event is refused" {
+  with_server(() => {
+    ann = add_account("ann")
+    path = open_case(ann, with_oath("1940"))
+    expect ann.put("{path}/searches/early", json.encode(no_oath("1899/1940-06"))).status() == 204
+
+    before = read_case(ann, path)
+    moved = Family { ..before, people: with_oath("1935").people }
+    for reply in [
+      ann.put("{path}/searches/late", json.encode(no_oath("1940-07/1950"))),
+      ann.put("{path}/people/grandpa", json.encode(moved.people["grandpa"])),
+      ann.post("/cases", json.encode(moved)),
+    ] {
+      expect reply.status() == 422 and reply.text_at("code") == "contradicted"
+    }
+
+    expect read_case(ann, path) == before
+  })
+}
+
+test "two searches at once can't contradict an event between them" {
+  with_server(() => {
+    ann = add_account("ann")
+    path = open_case(ann, with_oath("1940"))
+    halves = [no_oath("1899/1940-06"), no_oath("1940-07/1950")]
+    statuses = simulate(only: [], () => tasks.map_index(2, at => {
+      ann.put("{path}/searches/half-{at}", json.encode(halves[at])).status()
+    }))
+
+    expect statuses.sorted() == [204, 422]
+    expect read_case(ann, path).searches.size == 1
   })
 }
 
