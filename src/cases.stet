@@ -89,7 +89,7 @@ fn screen_case(
       panic("a family is only saved if it can be screened")
     }
 
-    json.encode(screening.screen(ancestry, family.records, law, entered))
+    json.encode(screening.screen(ancestry, family.records, family.searches, law, entered))
   }))
 }
 

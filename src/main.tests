@@ -20,6 +20,7 @@ import ./samples {
   add_parent, day, generous, link, naturalize, only_applicant, sample_law, search_of, span, veldra,
 }
 import ./screening { Report }
+import ./searches { NeededSearch }
 import ./serving { add_account, admin, open_case, server_keys, with_token }
 
 with scenarios
@@ -696,6 +697,141 @@ test "two searches at once can't contradict an event between them" {
   })
 }
 
+fn read_report(client: TestClient, path: Str, country: Str = "arvenia") -> Report {
+  json.decode<Report>(client.get("{path}/screenings/{country}").body)
+}
+
+fn listed(needed: [NeededSearch]) -> List<Text> {
+  needed.map(entry => "{entry.person} {entry.kind} {entry.country} {entry.gaps}")
+}
+
+const usual_searches: List<Text> = [
+  "dad renunciation arvenia [1931-06-02/1962-04-12]",
+  "grandpa naturalization us [1899-01-01/1931-06-02]",
+  "grandpa renunciation arvenia [1899-01-01/1931-06-02]",
+]
+
+fn expect_usual_report(report: Report) {
+  expect report.outcome == :holds and report.documents_needed == []
+  expect listed(report.searches_needed) == usual_searches
+  expect listed(report.promising[0].searches_needed) == usual_searches
+}
+
+test "a line that holds needs searches, until they cover each ancestor's days" {
+  with_server(() => {
+    ann = add_account("ann")
+    var family = usual_family()
+    path = open_case(ann, family)
+    expect_usual_report(read_report(ann, path))
+
+    family.searches["dad"] = search_of("dad", :renunciation, "arvenia", "1931-06-02/1962-04-12")
+    family.searches["oath"] = no_oath("1899/1931-06-02")
+    family.searches["quit"] = search_of("grandpa", :renunciation, "arvenia", "1899/1931-06-02")
+    for id, search in family.searches {
+      expect ann.put("{path}/searches/{id}", json.encode(search)).status() == 204
+    }
+
+    expect read_case(ann, path) == family
+    covered = ann.get("{path}/screenings/arvenia")
+    expect ann.delete("{path}/searches/dad").status() == 204
+    lacking = ann.get("{path}/screenings/arvenia")
+    for part in ["", "promising.0."] {
+      expect covered.json_at("{part}searches_needed") == "[]"
+      expect lacking.json_at("{part}searches_needed")
+        == `[{"person":"dad","kind":"renunciation","country":"arvenia",`
+          + `"gaps":["1931-06-02/1962-04-12"]}]`
+    }
+  })
+}
+
+test "a search leaves gaps around its days, and only counts in a country to be searched" {
+  with_server(() => {
+    ann = add_account("ann")
+    var family = usual_family()
+    family.searches["early"] = no_oath("1906/1920")
+    family.searches["late"] = no_oath("1921/1931-06-01")
+    path = open_case(ann, family)
+    (before, in_us) = (read_report(ann, path), "grandpa naturalization us [1899/1905, 1931-06-02]")
+    expect listed(before.searches_needed) == [usual_searches[0], in_us, usual_searches[2]]
+
+    abroad = search_of("grandpa", :naturalization, "canada", "1850/1925")
+    expect ann.put("{path}/searches/abroad", json.encode(abroad)).status() == 204
+    expect read_report(ann, path) == before
+
+    grandpa = Person { ..family.people["grandpa"], lived_in: ["canada", "arvenia"] }
+    expect ann.put("{path}/people/grandpa", json.encode(grandpa)).status() == 204
+    after = read_report(ann, path)
+    expect after.places_without_rules == ["canada", "us"]
+    expect listed(after.searches_needed) == [
+      usual_searches[0],
+      "grandpa naturalization canada [1926-01-01/1931-06-02]",
+      in_us,
+      usual_searches[2],
+    ]
+  })
+}
+
+fn searches_needed(family: Family, country: Str = "arvenia") -> List<Text> {
+  listed(read_report(admin(), open_case(admin(), family), country).searches_needed)
+}
+
+test "only the days on which the law makes an act a loss are searched" {
+  with_server(() => {
+    var family = only_applicant("2000-03-10")
+    add_parent(edit family, applicant, :mother, "mom", "1970-05-05", "arvenia")
+    expect searches_needed(family) == [
+      "mom naturalization us [1970-05-05/1992-08-15]",
+      "mom renunciation arvenia [1970-05-05/2000-03-10]",
+    ]
+
+    family.people["mom"].born_in = "tolmark"
+    expect searches_needed(family, "tolmark") == [
+      "mom naturalization us [1970-05-05/2000-03-10]",
+      "mom renunciation tolmark [1975-01-01/2000-03-10]",
+    ]
+  })
+}
+
+test "a naturalization that's entered needs its record and no search, and a broken line neither" {
+  with_server(() => {
+    (ann, renunciations) = (add_account("ann"), [usual_searches[0], usual_searches[2]])
+    late = read_report(ann, open_case(ann, with_oath("1940")))
+    expect late.documents_needed == [event_of("grandpa", "oath-us", :naturalization)]
+    expect listed(late.searches_needed) == renunciations
+
+    var family = with_oath("1931")
+    family.searches["oath"] = no_oath("1899/1931-06-02")
+    close = read_report(ann, open_case(ann, family))
+    expect close.outcome == :undetermined
+    expect listed(close.undetermined[0].searches_needed) == renunciations
+
+    early = ann.get("{open_case(ann, with_oath("1920"))}/screenings/arvenia")
+    for part in ["", "broken.0."] {
+      expect early.text_at("{part}outcome") == "broken"
+      expect early.json_at("{part}searches_needed") == "[]"
+    }
+  })
+}
+
+test "searches start the day after the naturalization that starts a line, and end by today" {
+  with_server(() => {
+    var family = only_applicant("1962", "canada")
+    add_parent(edit family, applicant, :father, "dad", "1931-06-02")
+    naturalize(edit family, "dad", "arvenia", "1950")
+    expect searches_needed(family) == [
+      "dad naturalization canada [1950-01-02/1962-12-31]",
+      "dad renunciation arvenia [1950-01-02/1962-12-31]",
+    ]
+
+    naturalize(edit family, "dad", "arvenia", "1962-12-31")
+    expect searches_needed(family) == []
+
+    family.people[applicant].born = span("2027")
+    expect searches_needed(family)[0] == "dad naturalization canada [1963-01-01/1992-08-15]"
+    expect searches_needed(family)[1] == "dad renunciation arvenia [1963-01-01/2027-03-01]"
+  })
+}
+
 test "a screening follows the adviser's latest rules" {
   with_server(() => {
     ann = add_account("ann")
@@ -726,9 +862,11 @@ test "a screening is the proved report for one whole rule set, even as advisers 
     ]
     reports = laws.map(rules => {
       country = Country { ..veldra(), rules }
-      json.encode(screening.screen(Ancestry(family), family.records, country, Set.of([
-        country.code,
-      ])))
+      json.encode(
+        screening.screen(Ancestry(family), family.records, family.searches, country, Set.of([
+          country.code,
+        ]))
+      )
     })
 
     expect admin().put("/countries/veldra", rule_set(laws[0])).status() == 204

@@ -4,11 +4,14 @@ import json
 import random { Rng }
 import time { Date }
 import ./dates { Day, Span }
-import ./family { Event, EventKind, Fact, Family, Parentage, Person, Record, Refusal, narrowed }
+import ./family {
+  Event, EventKind, Fact, Family, Parentage, Person, Record, Refusal, Search, narrowed,
+}
 import ./law { Country, LossCause, ParentRole, Rule }
 import ./lines { Ancestry }
 import ./names { Handle }
 import ./screening { Outcome, Report, Route }
+import ./searches { NeededSearch }
 import ./steps { Verdict }
 import ./transmission { Explanation, Step }
 
@@ -196,6 +199,71 @@ pub fn places_without_rules(family: Family, entered: [Handle]) -> List<Handle> {
   }
 
   found.filter(place => not entered.has(place)).sorted_by(place => place.bytes)
+}
+
+// ## Searches, one day at a time
+
+data SearchDay { person: Handle, kind: EventKind, country: Handle, day: Day }
+
+const all_places: List<Handle> = ["veldra", "us", "u-s", "ca"]
+
+fn is_to_be_searched(event: Event, ancestor: Person, child: Person) -> Bool {
+  place = event.country
+  if event.kind == :renunciation { return place == "veldra" }
+  for _, entered in ancestor.events {
+    if entered.kind == :naturalization and entered.country == place { return false }
+  }
+
+  place != "veldra"
+    and (ancestor.lived_in.has(place) or (place == child.born_in and place != ancestor.born_in))
+}
+
+fn events_on(day: Day) -> List<Event> {
+  date = Span { first: day, last: day }
+  EventKind.all.flat_map(kind => all_places.map(country => Event { kind, country, date }))
+}
+
+fn SearchDay.is_covered(self, family: Family) -> Bool {
+  family.searches.any(
+    (_, search) => search.person == @person
+      and search.kind == @kind
+      and search.country == @country
+      and search.covers.first <= @day <= search.covers.last
+  )
+}
+
+fn days_to_search(route: Route, family: Family, rules: [Rule]) -> List<SearchDay> {
+  if route.outcome == :broken { return [] }
+
+  var found = List<SearchDay>()
+  for at, person in route.line[..route.line.size - 1] {
+    (ancestor, child) = (family.people[person], family.people[route.line[at + 1]])
+    for day in ancestor.born.first..=child.born.last {
+      if route.steps[at].event is some(oath) and day <= ancestor.events[oath].date.first {
+        continue
+      }
+
+      for event in events_on(day) {
+        if is_to_be_searched(event, ancestor, child) and is_loss(event, law_on(rules, day)) {
+          found.push(SearchDay { person, kind: event.kind, country: event.country, day })
+        }
+      }
+    }
+  }
+
+  found.filter(wanted => not wanted.is_covered(family))
+}
+
+fn as_entries(days: [SearchDay]) -> List<NeededSearch> {
+  groups = days.group_by(wanted => "{wanted.person} {wanted.kind} {wanted.country}")
+  groups.keys().sorted().map(name => {
+    numbers = Set.of(groups[name].map(wanted => Int(wanted.day))).keys().sorted()
+    firsts = numbers.filter(day => not numbers.has(day - 1))
+    lasts = numbers.filter(day => not numbers.has(day + 1))
+    gaps = List.filled_by(firsts.size, at => Span { first: firsts[at], last: lasts[at] })
+    sample = groups[name][0]
+    NeededSearch { person: sample.person, kind: sample.kind, country: sample.country, gaps }
+  })
 }
 
 // ## Every combination of dates
@@ -482,6 +550,29 @@ fn random_pair(edit rng: Rng) -> Family {
   Family { people: Map.of_pairs([("applicant", child), ("b", parent)]) }
 }
 
+fn random_search(edit rng: Rng, family: Family) -> Search {
+  first = rng.below(16) - 2
+  Search {
+    person: family.people.keys()[rng.below(family.people.size)],
+    kind: EventKind.all[rng.below(2)],
+    country: some_country(edit rng),
+    description: "No record",
+    covers: Span { first, last: first + rng.below(8) },
+  }
+}
+
+fn with_searches(edit rng: Rng, take family: Family) -> Family {
+  for _, edit person in family.people {
+    person.lived_in = List.filled_by(rng.below(3), _ => all_places[rng.below(all_places.size)])
+  }
+
+  for number in 0..rng.below(8 * family.people.size) {
+    family.searches["search-{number}"] = random_search(edit rng, family)
+  }
+
+  family
+}
+
 // Three generations whose dates overlap each other's and today, so that few orders are possible.
 pub fn crowded_family(edit rng: Rng, today: Day) -> Family {
   ids: List<Handle> = ["applicant", "b", "c"]
@@ -540,7 +631,7 @@ pub fn scattered_family(edit rng: Rng, places: [Handle]) -> Family {
 // ## The comparison
 
 fn screened(family: Family, country: Country) -> Report {
-  screening.screen(Ancestry(family), family.records, country, Set())
+  screening.screen(Ancestry(family), family.records, family.searches, country, Set())
 }
 
 fn name_of(route: Route) -> Text { name_of_line(route.line, route.steps) }
@@ -586,7 +677,13 @@ fn compare_with_model(family: Family, country: Country) {
   (report, expected) = (screened(family, country), normalized(modeled(family, country.rules)))
   found = normalized(report.promising + report.undetermined + report.broken)
   expect found.map(route => name_of(route)) == expected.map(route => name_of(route))
-  for at, route in found { expect route == expected[at] }
+
+  days = expected.map(route => days_to_search(route, family, country.rules))
+  for at, route in found {
+    expect route == Route { ..expected[at], searches_needed: as_entries(days[at]) }
+  }
+
+  expect report.searches_needed == as_entries(days.join([]))
 
   needed = Set.of(expected.flat_map(route => route.documents_needed))
   expect in_order(report.documents_needed) == in_order(needed.keys())
@@ -596,16 +693,18 @@ fn compare_with_model(family: Family, country: Country) {
   }
 }
 
-test "a family's lines, breaks, reasons, doubts and documents are the model's" (seed: u32) {
+test "a family's lines, breaks, reasons, doubts, documents and searches are the model's" (
+  seed: u32,
+) {
   var rng = random.new(seed)
   (country, family) = (random_country(edit rng), random_family(edit rng))
-  compare_with_model(family, country)
+  compare_with_model(with_searches(edit rng, family), country)
 }
 
 test "so are those of a parent and a child whose dates are all uncertain" (seed: u32) {
   var rng = random.new(seed)
   (country, family) = (random_country(edit rng), random_pair(edit rng))
-  compare_with_model(family, country)
+  compare_with_model(with_searches(edit rng, family), country)
 }
 
 test "confirming the listed dates decides a line" (seed: u32) {

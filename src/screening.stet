@@ -1,9 +1,10 @@
 // The report on one family under one country's rules.
 import json { Json }
-import ./family { Fact, People, Records, adoption_of, birth_of, event_of }
+import ./family { Fact, People, Records, Searches, adoption_of, birth_of, event_of }
 import ./law { Country }
 import ./lines { Ancestry, Chain, Line, is_line, is_linked }
 import ./names { Handle }
+import ./searches { NeededSearch, searches_for, united }
 import ./transmission {
   Step, always_holds, follow, is_verdict_at, may_be_loss, never_holds, possible_losses,
 }
@@ -18,6 +19,7 @@ pub data Route is Json {
   steps: List<Step>,
   breaks_at: Step? = none,
   documents_needed: List<Fact> = [],
+  searches_needed: List<NeededSearch> = [],
 }
 
 pub data Report is Json {
@@ -27,6 +29,7 @@ pub data Report is Json {
   undetermined: List<Route>,
   broken: List<Route>,
   documents_needed: List<Fact>,
+  searches_needed: List<NeededSearch>,
   places_without_rules: List<Handle> = [],
   not_linked: List<Handle> = [],
 }
@@ -108,6 +111,7 @@ spec fn is_ascending(handles: [Handle]) -> Bool {
 pub fn screen(
   ancestry: Ancestry,
   records: Records,
+  searches: Searches,
   country: Country,
   entered: Set<Handle>,
 ) -> Report {
@@ -166,7 +170,8 @@ pub fn screen(
   }
 
   recorded = recorded_facts(records)
-  routes = ancestry.lines(country.code).map(line => screen_line(line, ancestry, recorded, country))
+  routes = ancestry.lines(country.code)
+    .map(line => screen_line(line, ancestry, recorded, searches, country))
 
   prove every route in routes {
     any line: Line {
@@ -215,7 +220,13 @@ fn recorded_facts(records: Records) -> Set<Fact> {
   Set.of(records.map((_, record) => record.proves))
 }
 
-fn screen_line(line: Line, ancestry: Ancestry, recorded: Set<Fact>, country: Country) -> Route {
+fn screen_line(
+  line: Line,
+  ancestry: Ancestry,
+  recorded: Set<Fact>,
+  searches: Searches,
+  country: Country,
+) -> Route {
   proved require is_line(line, ancestry.people, country.code), line.chain.all_distinct(id => id)
   claim every records: Records {
     if every fact: Fact { recorded.has(fact) == is_recorded(fact, records) } {
@@ -228,10 +239,17 @@ fn screen_line(line: Line, ancestry: Ancestry, recorded: Set<Fact>, country: Cou
     follow(line, ancestry, country),
     documents_for(line, ancestry, country),
     recorded,
+    searches_for(line, ancestry, searches, country),
   )
 }
 
-fn route(line: Chain, steps: [Step], required: [Fact], recorded: Set<Fact>) -> Route {
+fn route(
+  line: Chain,
+  steps: [Step],
+  required: [Fact],
+  recorded: Set<Fact>,
+  take searches_needed: List<NeededSearch>,
+) -> Route {
   claim (result.outcome == :holds) == every step in steps { step.verdict == :passes }
   claim (result.outcome == :broken) == any step in steps { step.verdict == :breaks }
 
@@ -258,6 +276,7 @@ fn route(line: Chain, steps: [Step], required: [Fact], recorded: Set<Fact>) -> R
     outcome: if steps.all(step => step.verdict == :passes) { :holds } else { :undetermined },
     steps,
     documents_needed: required.filter(fact => not recorded.has(fact)),
+    searches_needed,
   }
 }
 
@@ -341,6 +360,7 @@ fn report(country: Handle, routes: [Route]) -> Report {
     country,
     outcome,
     documents_needed: all_needed(promising + undetermined),
+    searches_needed: united(routes.flat_map(route => route.searches_needed)),
     promising,
     undetermined,
     broken: routes.filter(route => route.outcome == :broken),
