@@ -713,6 +713,7 @@ const usual_searches: List<Text> = [
 
 fn expect_usual_report(report: Report) {
   expect report.outcome == :holds and report.documents_needed == []
+  expect not report.ready and not report.promising[0].ready
   expect listed(report.searches_needed) == usual_searches
   expect listed(report.promising[0].searches_needed) == usual_searches
 }
@@ -736,6 +737,7 @@ test "a line that holds needs searches, until they cover each ancestor's days" {
     expect ann.delete("{path}/searches/dad").status() == 204
     lacking = ann.get("{path}/screenings/arvenia")
     for part in ["", "promising.0."] {
+      expect covered.json_at("{part}ready") == "true" and lacking.json_at("{part}ready") == "false"
       expect covered.json_at("{part}searches_needed") == "[]"
       expect lacking.json_at("{part}searches_needed")
         == `[{"person":"dad","kind":"renunciation","country":"arvenia",`
@@ -807,7 +809,7 @@ test "a naturalization that's entered needs its record and no search, and a brok
 
     early = ann.get("{open_case(ann, with_oath("1920"))}/screenings/arvenia")
     for part in ["", "broken.0."] {
-      expect early.text_at("{part}outcome") == "broken"
+      expect early.text_at("{part}outcome") == "broken" and early.json_at("{part}ready") == "false"
       expect early.json_at("{part}searches_needed") == "[]"
     }
   })
@@ -829,6 +831,73 @@ test "searches start the day after the naturalization that starts a line, and en
     family.people[applicant].born = span("2027")
     expect searches_needed(family)[0] == "dad naturalization canada [1963-01-01/1992-08-15]"
     expect searches_needed(family)[1] == "dad renunciation arvenia [1963-01-01/2027-03-01]"
+  })
+}
+
+test "the applicant needs no search" {
+  with_server(() => {
+    var family = with_births_on_record(only_applicant("1962", "arvenia"))
+    family.people[applicant].lived_in = each([], ["us"])
+    report = read_report(admin(), open_case(admin(), family))
+    expect report.searches_needed == [] and report.ready
+  })
+}
+
+fn child_of_cousins() -> Family {
+  var family = only_applicant("1962-04-12")
+  add_parent(edit family, applicant, :father, "dad", "1931-06-02")
+  add_parent(edit family, applicant, :mother, "mom", "1935-01-20")
+  add_parent(edit family, "dad", :father, "ivo", "1900-02-10")
+  add_parent(edit family, "mom", :father, "max", "1905-09-09")
+  for son in ["ivo", "max"] {
+    add_parent(edit family, son, :father, "elder", "1870", "arvenia")
+  }
+
+  family
+}
+
+test "an ancestor on two routes has each one's days there, and both in the report" {
+  with_server(() => {
+    report = read_report(admin(), open_case(admin(), child_of_cousins()))
+    expect report.promising.map(route => route.line[1]) == ["ivo", "max"]
+    expect report.searches_needed.size == 6
+    for (needed, end) in [
+      (report.promising[0].searches_needed, "1900-02-10"),
+      (report.promising[1].searches_needed, "1905-09-09"),
+      (report.searches_needed, "1905-09-09"),
+    ] {
+      expect listed(needed.filter(entry => entry.person == "elder")) == [
+        "elder naturalization us [1870-01-01/{end}]",
+        "elder renunciation arvenia [1870-01-01/{end}]",
+      ]
+    }
+  })
+}
+
+test "the route with fewer searches left comes first" {
+  with_server(() => {
+    for (person, covers) in [("mom", "1935/1962"), ("dad", "1931/1962")] {
+      var family = child_of_cousins()
+      family.searches["quit"] = search_of(person, :renunciation, "arvenia", covers)
+      expect read_report(admin(), open_case(admin(), family)).promising[0].line[2] == person
+    }
+  })
+}
+
+test "a case that was saved before there were searches has none, and is asked for them" {
+  inserts: List<Sql> = [
+    "insert into client_case (client_id, opened_at) values (1, now())",
+    """
+      insert into person values (1, 'applicant', 'Ann', '1962-04-12', 'us'),
+        (1, 'dad', 'Someone', '1931-06-02', 'us'), (1, 'grandpa', 'Someone', '1899', 'arvenia')
+      """,
+    "insert into parentage values (1, 'applicant', 'dad', 'father'), (1, 'dad', 'grandpa', 'father')",
+    "insert into record select 1, handle, 'birth', handle, null, null, 'Birth certificate' from person",
+  ]
+  test_db.run(main, database.Migrations.steps[..6], inserts: inserts, () => {
+    expect read_case(admin(), "/cases/1") == usual_family()
+    expect admin().get("/cases/1").json_at("searches") == `{}`
+    expect_usual_report(read_report(admin(), "/cases/1"))
   })
 }
 

@@ -680,16 +680,20 @@ fn compare_with_model(family: Family, country: Country) {
 
   days = expected.map(route => days_to_search(route, family, country.rules))
   for at, route in found {
-    expect route == Route { ..expected[at], searches_needed: as_entries(days[at]) }
+    ready = route.outcome == :holds and route.documents_needed == [] and days[at] == []
+    expect route == Route { ..expected[at], searches_needed: as_entries(days[at]), ready }
   }
 
+  expect report.ready == found.any(route => route.ready)
   expect report.searches_needed == as_entries(days.join([]))
 
   needed = Set.of(expected.flat_map(route => route.documents_needed))
   expect in_order(report.documents_needed) == in_order(needed.keys())
 
   for routes in [report.promising, report.undetermined, report.broken] {
-    expect routes.map(route => (route.documents_needed.size, route.line.size)).is_sorted()
+    expect routes
+      .map(route => (route.documents_needed.size + route.searches_needed.size, route.line.size))
+      .is_sorted()
   }
 }
 

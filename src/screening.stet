@@ -20,6 +20,7 @@ pub data Route is Json {
   breaks_at: Step? = none,
   documents_needed: List<Fact> = [],
   searches_needed: List<NeededSearch> = [],
+  ready: Bool = false,
 }
 
 pub data Report is Json {
@@ -30,6 +31,7 @@ pub data Report is Json {
   broken: List<Route>,
   documents_needed: List<Fact>,
   searches_needed: List<NeededSearch>,
+  ready: Bool,
   places_without_rules: List<Handle> = [],
   not_linked: List<Handle> = [],
 }
@@ -271,11 +273,14 @@ fn route(
     return Route { line, outcome: :broken, steps: steps[..at], breaks_at: steps[at] }
   }
 
+  holds = steps.all(step => step.verdict == :passes)
+  documents_needed = required.filter(fact => not recorded.has(fact))
   Route {
     line,
-    outcome: if steps.all(step => step.verdict == :passes) { :holds } else { :undetermined },
+    outcome: if holds { :holds } else { :undetermined },
     steps,
-    documents_needed: required.filter(fact => not recorded.has(fact)),
+    ready: holds and documents_needed.is_empty() and searches_needed.is_empty(),
+    documents_needed,
     searches_needed,
   }
 }
@@ -361,6 +366,7 @@ fn report(country: Handle, routes: [Route]) -> Report {
     outcome,
     documents_needed: all_needed(promising + undetermined),
     searches_needed: united(routes.flat_map(route => route.searches_needed)),
+    ready: routes.any(route => route.ready),
     promising,
     undetermined,
     broken: routes.filter(route => route.outcome == :broken),
@@ -374,9 +380,12 @@ proof fn outcomes_add_up(routes: [Route]) {
       + routes.count(route => route.outcome == :broken)
 }
 
-// The route that lacks the fewest documents comes first, and then the one with the nearer ancestor.
+// The route that lacks the fewest documents and searches comes first, and then the one with the
+// nearer ancestor.
 fn ranked(routes: [Route], outcome: Outcome) -> List<Route> {
-  routes.filter(route => route.outcome == outcome).sorted_by(route => route.documents_needed.size)
+  routes
+    .filter(route => route.outcome == outcome)
+    .sorted_by(route => route.documents_needed.size + route.searches_needed.size)
 }
 
 fn all_needed(routes: [Route]) -> List<Fact> {
