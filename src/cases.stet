@@ -18,7 +18,7 @@ import ./screening
 const max_cases = 100
 
 pub fn add_routes(edit router: http.Router<Identity>) {
-  router.with(http.Options { max_body: 2_000_000 }, whole_family => {
+  router.with(http.Options { max_body: 3_000_000 }, whole_family => {
     whole_family.change("POST /cases", add_case)
   })
 
@@ -31,7 +31,11 @@ pub fn add_routes(edit router: http.Router<Identity>) {
   router.change("DELETE /cases/:id/records/:handle", delete_record)
   router.change("PUT /cases/:id/searches/:handle", put_search)
   router.change("DELETE /cases/:id/searches/:handle", delete_search)
-  router.read("GET /cases/:id/screenings/:country", screen_case)
+
+  // The largest reports are over 60 MB, and take nearly all of the default memory to write.
+  router.with(http.Options { memory: 512 << 20 }, reports => {
+    reports.read("GET /cases/:id/screenings/:country", screen_case)
+  })
 }
 
 data NewCase is Json { id: Int }

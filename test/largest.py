@@ -17,10 +17,11 @@ def handle(text):
 
 
 COUNTRY = handle("country")
+HOMES = [handle(f"home-{at}-") for at in range(5)]
 
 
 def call(token, method, path, status, body=None):
-    data = None if body is None else json.dumps(body, ensure_ascii=False).encode()
+    data = None if body is None else json.dumps(body, ensure_ascii=False, indent=2).encode()
     headers = {"authorization": f"Bearer {token}", "content-type": "application/json"}
     request = urllib.request.Request(os.environ["URL"] + path, data, headers, method=method)
     started = time.monotonic()
@@ -44,7 +45,7 @@ def largest_rules():
             "birthright": not is_strict,
             "passes_through": [] if is_strict else ["mother", "father"],
             "adopted_before_age": None if is_strict else 18,
-            "lost_by": ["renunciation"] if is_strict else [],
+            "lost_by": ["foreign_naturalization", "renunciation"] if is_strict else [],
         })
     return {"name": LONG_NAME, "rules": rules}
 
@@ -55,7 +56,7 @@ def largest_person(parents):
         "name": LONG_NAME,
         "born": ANY_DAY,
         "born_in": COUNTRY,
-        "lived_in": [COUNTRY] * 5,
+        "lived_in": HOMES,
         "parents": {parent: {"role": "mother", "adopted": ANY_DAY} for parent in parents},
         "events": {handle(f"event-{at}-"): dict(event) for at in range(10)},
     }
@@ -77,8 +78,18 @@ def largest_family():
     while len(people) < 200:
         people[handle(f"cousin-{len(people)}-")] = largest_person(list(people)[-6:])
 
-    record = {"proves": {"kind": "birth", "person": generations[1][0]}, "description": LONG_NAME}
-    return {"people": people, "records": {handle(f"record-{at}-"): record for at in range(1000)}}
+    # The applicant's parent is on nearly every line, and each search splits one of their gaps.
+    act = {"kind": "renunciation", "person": generations[1][0]}
+    record = {"proves": {**act, "event": handle("event-1-")}, "description": LONG_NAME}
+    search = {**act, "country": COUNTRY, "description": LONG_NAME}
+    return {
+        "people": people,
+        "records": {handle(f"record-{at}-"): record for at in range(1000)},
+        "searches": {
+            handle(f"search-{year}-"): {**search, "covers": f"{year}-02-02/{year}-03-03"}
+            for year in range(1500, 1800)
+        },
+    }
 
 
 def longest_family():
@@ -123,7 +134,10 @@ def run():
     assert max(len(route["line"]) for route in report["undetermined"]) == 13
     linked = {person for route in report["undetermined"] for person in route["line"]}
     assert report["not_linked"] == sorted(family["people"].keys() - linked)
-    assert report["places_without_rules"] == []
+    assert report["places_without_rules"] == HOMES
+    gaps = sorted(len(entry["gaps"]) for entry in report["searches_needed"])
+    assert gaps == [15] * (6 * (len(linked) - 1) - 1) + [315]
+    assert max(len(route["searches_needed"]) for route in report["undetermined"]) == 6 * 12
 
     applicant = family["people"]["applicant"]
     applicant["name"] = "Ann"
@@ -135,6 +149,11 @@ def run():
     assert call(client, "PUT", f"{case}/records/extra", 422, record)["code"] == "too_many_records"
     call(client, "DELETE", f"{case}/records/{name}", 204)
     call(client, "PUT", f"{case}/records/extra", 204, record)
+
+    name, search = family["searches"].popitem()
+    assert call(client, "PUT", f"{case}/searches/extra", 422, search)["code"] == "too_many_searches"
+    call(client, "DELETE", f"{case}/searches/{name}", 204)
+    call(client, "PUT", f"{case}/searches/extra", 204, search)
     call(client, "DELETE", f"{case}/people/{record['proves']['person']}", 204)
     call(client, "DELETE", case, 204)
 
