@@ -724,6 +724,103 @@ test "confirming the listed dates decides a line" (seed: u32) {
   }
 }
 
+fn routes_by_name(report: Report) -> Map<Text, Route> {
+  Map.of(report.promising + report.undetermined + report.broken, route => (name_of(route), route))
+}
+
+fn days_asked(needed: [NeededSearch]) -> Set<SearchDay> {
+  var days = Set<SearchDay>()
+  for entry in needed {
+    for gap in entry.gaps {
+      for day in gap.first..=gap.last {
+        days.add(SearchDay { person: entry.person, kind: entry.kind, country: entry.country, day })
+      }
+    }
+  }
+
+  days
+}
+
+test "an unknown loss that breaks a live route is on a day that's covered or asked for" (
+  seed: u32,
+) {
+  var rng = random.new(seed)
+  (country, bare) = (random_country(edit rng), random_family(edit rng))
+  family = with_searches(edit rng, bare)
+  (report, histories) = (screened(family, country), settled(family, _ => true))
+  truth = histories[rng.below(histories.size)]
+  for route in report.promising + report.undetermined {
+    if route.line.size == 1 or not holds_in(truth, route, country.rules) { continue }
+    (at, asked) = (rng.below(route.line.size - 1), days_asked(route.searches_needed))
+    (person, child) = (route.line[at], truth.people[route.line[at + 1]])
+    for day in truth.people[person].born.first..20 {
+      for event in events_on(day) {
+        if not is_to_be_searched(event, truth.people[person], child) { continue }
+        unknown = SearchDay { person, kind: event.kind, country: event.country, day }
+        if unknown.is_covered(family) or asked.has(unknown) { continue }
+
+        var worse = copy truth
+        worse.people[person].events["unknown"] = event
+        expect holds_in(worse, route, country.rules)
+      }
+    }
+  }
+}
+
+fn holds_in(exact: Family, route: Route, rules: [Rule]) -> Bool {
+  applicant_claims(exact, rules).any(
+    held => name_of_line(held.line, held.steps) == name_of(route)
+      and held.steps.all(step => step.verdict == :passes)
+  )
+}
+
+test "searches and places lived in change no outcome, step or document" (seed: u32) {
+  var rng = random.new(seed)
+  (country, family) = (random_country(edit rng), random_family(edit rng))
+  (before, after) = (screened(family, country), screened(with_searches(edit rng, family), country))
+  expect after.outcome == before.outcome
+  expect in_order(after.documents_needed) == in_order(before.documents_needed)
+  expect apart_from_searches(after) == apart_from_searches(before)
+}
+
+fn apart_from_searches(report: Report) -> List<Route> {
+  (report.promising + report.undetermined + report.broken)
+    .map(route => Route { ..route, searches_needed: [], ready: false })
+    .sorted_by(route => name_of(route))
+}
+
+test "each search for a gap only removes days, until every route that holds is ready" (seed: u32) {
+  var rng = random.new(seed)
+  (country, bare) = (random_country(edit rng), random_family(edit rng))
+  var family = with_searches(edit rng, bare)
+  for at, (proves, _) in dated_facts(family) {
+    family.records["record-{at}"] = Record { proves, description: "A copy" }
+  }
+
+  var report = screened(family, country)
+  while rng.choice(report.searches_needed) is some(entry) {
+    family.searches["search-{family.searches.size}"] = Search {
+      person: entry.person,
+      kind: entry.kind,
+      country: entry.country,
+      description: "No record",
+      covers: entry.gaps[0],
+    }
+
+    after = screened(family, country)
+    expect days_asked(after.searches_needed).size < days_asked(report.searches_needed).size
+    before = routes_by_name(report)
+    for name, route in routes_by_name(after) {
+      expect days_asked(before[name].searches_needed).has_all(days_asked(route.searches_needed))
+      expect route.ready or not before[name].ready
+    }
+
+    report = after
+  }
+
+  expect report.promising.all(route => route.ready)
+}
+
 test "a family is accepted just if some choice of its dates is in order" (seed: u32) {
   var rng = random.new(seed)
   for _ in 0..10 {
