@@ -6,7 +6,7 @@ import sql { Row }
 import ./dates { Day, Span }
 import ./law { ParentRole }
 import ./names { Handle, Name }
-import ./runs { uncovered }
+import ./runs { has_day, uncovered }
 
 // The person whose claim is screened.
 pub const applicant: Handle = "applicant"
@@ -70,8 +70,27 @@ pub data Search is Json, Row {
 // What a search looks for.
 pub data Subject { person: Handle, kind: EventKind, country: Handle }
 
+pub spec fn Subject.is_covered(self, day: Int, searches: Searches) -> Bool {
+  any _, search in searches {
+    search.person == @person
+      and search.kind == @kind
+      and search.country == @country
+      and search.covers.has(day)
+  }
+}
+
 // Those of the days that no search for the subject covers.
 pub fn Subject.unsearched(self, days: [Span], searches: Searches) -> List<Span> {
+  claim every day: Int {
+    has_day(result, day) == (has_day(days, day) and not @is_covered(day, searches))
+  }
+
+  uncovered(days, @covered(searches))
+}
+
+fn Subject.covered(self, searches: Searches) -> List<Span> {
+  claim every day: Int { has_day(result, day) == @is_covered(day, searches) }
+
   var covered = List<Span>()
   for _, search in searches {
     if search.person == @person and search.kind == @kind and search.country == @country {
@@ -79,7 +98,7 @@ pub fn Subject.unsearched(self, days: [Span], searches: Searches) -> List<Span> 
     }
   }
 
-  uncovered(days, covered)
+  covered
 }
 
 pub fn birth_of(person: Handle) -> Fact { Fact { kind: :birth, person } }
@@ -194,7 +213,31 @@ pub fn Family.check(self, today: Day) {
   @check_searches(today)
 }
 
+spec fn is_contradicted(person: Handle, event: Event, searches: Searches) -> Bool {
+  subject = Subject { person, kind: event.kind, country: event.country }
+  every day: Int {
+    if event.date.has(day) { subject.is_covered(day, searches) }
+  }
+}
+
+fn is_ruled_out(person: Handle, event: Event, searches: Searches) -> Bool {
+  claim result == is_contradicted(person, event, searches)
+
+  subject = Subject { person, kind: event.kind, country: event.country }
+  left = subject.unsearched([event.date], searches)
+  prove left.is_empty() or has_day(left, left[0].first)
+  left.is_empty()
+}
+
 fn Family.check_searches(self, today: Day) {
+  claim succeeds
+    == ((every _, search in @searches {
+      @people.has(search.person) and search.covers.last <= today
+    })
+      and every id, person in @people {
+        every _, event in person.events { not is_contradicted(id, event, @searches) }
+      })
+
   for id, search in @searches {
     if not @people.has(search.person) {
       fail Refusal { flaw: :unknown_person, field: "searches.{id}" }
@@ -205,8 +248,7 @@ fn Family.check_searches(self, today: Day) {
 
   for id, person in @people {
     for name, event in person.events {
-      subject = Subject { person: id, kind: event.kind, country: event.country }
-      if subject.unsearched([event.date], @searches).is_empty() {
+      if is_ruled_out(id, event, @searches) {
         fail Refusal { flaw: :contradicted, field: "people.{id}.events.{name}" }
       }
     }
