@@ -14,7 +14,7 @@ pub spec fn are_runs(spans: [Span]) -> Bool {
 
 // Each unbroken run of the spans' days, earliest first.
 pub fn runs_of(spans: [Span]) -> List<Span> {
-  claim are_runs(result)
+  claim are_runs(result) and result.is_empty() == spans.is_empty()
   claim every day: Int { has_day(result, day) == has_day(spans, day) }
 
   sorted = spans.sorted_by(span => span.first)

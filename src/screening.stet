@@ -1,10 +1,10 @@
 // The report on one family under one country's rules.
 import json { Json }
-import ./family { Fact, People, Records, Searches, adoption_of, birth_of, event_of }
+import ./family { Fact, People, Records, Searches, Subject, adoption_of, birth_of, event_of }
 import ./law { Country }
 import ./lines { Ancestry, Chain, Line, is_line, is_linked }
 import ./names { Handle }
-import ./searches { NeededSearch, searches_for, united }
+import ./searches { NeededSearch, asks_for, is_well_formed, must_search, searches_for, united }
 import ./transmission {
   Step, always_holds, follow, is_verdict_at, may_be_loss, never_holds, possible_losses,
 }
@@ -38,18 +38,31 @@ pub data Report is Json {
 
 spec fn Report.routes(self) -> [Route] { @promising + @undetermined + @broken }
 
+spec fn Report.unites_searches(self) -> Bool {
+  is_well_formed(@searches_needed) and every subject: Subject {
+    every day: Int {
+      asks_for(@searches_needed, subject, day)
+        == any route in @routes() { asks_for(route.searches_needed, subject, day) }
+    }
+  }
+}
+
 // All that a route has to say about a line.
 spec fn Route.reports(
   self,
   line: Line,
   people: People,
   records: Records,
+  searches: Searches,
   country: Country,
 ) -> Bool {
   @line == line.chain
     and (@outcome == :holds) == always_holds(line, people, country)
     and (@outcome == :broken) == never_holds(line, people, country)
     and @shows_steps(line, people, country)
+    and @shows_searches(line, people, searches, country)
+    and @ready
+      == (@outcome == :holds and @documents_needed.is_empty() and @searches_needed.is_empty())
     and every fact: Fact {
       @documents_needed.has(fact)
         == (@outcome != :broken
@@ -70,6 +83,23 @@ spec fn Route.shows_steps(self, line: Line, people: People, country: Country) ->
 
   ends_rightly and every at, step in @steps {
     step.verdict != :breaks and is_step_at(step, line, at, people, country)
+  }
+}
+
+spec fn Route.shows_searches(
+  self,
+  line: Line,
+  people: People,
+  searches: Searches,
+  country: Country,
+) -> Bool {
+  is_well_formed(@searches_needed) and every subject: Subject {
+    every day: Int {
+      asks_for(@searches_needed, subject, day)
+        == (@outcome != :broken
+          and must_search(line, subject, day, people, country)
+          and not subject.is_covered(day, searches))
+    }
   }
 }
 
@@ -131,13 +161,14 @@ pub fn screen(
   // Each line has one route, and there are no others.
   claim every line: Line {
     if is_line(line, people, country.code) {
-      any route in result.routes() { route.reports(line, people, records, country) }
+      any route in result.routes() { route.reports(line, people, records, searches, country) }
     }
   }
 
   claim every route in result.routes() {
     any line: Line {
-      is_line(line, people, country.code) and route.reports(line, people, records, country)
+      is_line(line, people, country.code)
+        and route.reports(line, people, records, searches, country)
     }
   }
 
@@ -158,6 +189,10 @@ pub fn screen(
       })
   }
 
+  // The report asks for just the days that its routes do, and is ready when one of them is.
+  claim result.unites_searches()
+  claim result.ready == any route in result.routes() { route.ready }
+
   // A misspelt place is never passed over without a word.
   claim is_ascending(result.places_without_rules)
   claim every place: Handle {
@@ -177,13 +212,14 @@ pub fn screen(
 
   prove every route in routes {
     any line: Line {
-      is_line(line, people, country.code) and route.reports(line, people, records, country)
+      is_line(line, people, country.code)
+        and route.reports(line, people, records, searches, country)
     }
   }
 
   prove every line: Line {
     if is_line(line, people, country.code) {
-      any route in routes { route.reports(line, people, records, country) }
+      any route in routes { route.reports(line, people, records, searches, country) }
     }
   }
 
@@ -232,7 +268,7 @@ fn screen_line(
   proved require is_line(line, ancestry.people, country.code), line.chain.all_distinct(id => id)
   claim every records: Records {
     if every fact: Fact { recorded.has(fact) == is_recorded(fact, records) } {
-      result.reports(line, ancestry.people, records, country)
+      result.reports(line, ancestry.people, records, searches, country)
     }
   }
 
@@ -268,6 +304,17 @@ fn route(
     result.documents_needed.has(fact)
       == (result.outcome != :broken and required.has(fact) and not recorded.has(fact))
   }
+
+  claim if result.outcome == :broken {
+    result.searches_needed.is_empty()
+  } else {
+    identical(result.searches_needed, old searches_needed)
+  }
+
+  claim result.ready
+    == (result.outcome == :holds
+      and result.documents_needed.is_empty()
+      and result.searches_needed.is_empty())
 
   if steps.find_where(step => step.verdict == :breaks) is some(at) {
     return Route { line, outcome: :broken, steps: steps[..at], breaks_at: steps[at] }
@@ -339,6 +386,9 @@ fn report(country: Handle, routes: [Route]) -> Report {
     }
   }
 
+  claim result.unites_searches()
+  claim result.ready == any route in result.routes() { route.ready }
+
   (promising, undetermined) = (ranked(routes, :holds), ranked(routes, :undetermined))
   proof outcomes_add_up(routes)
   prove promising.size == routes.count(route => route.outcome == :holds)
@@ -365,7 +415,7 @@ fn report(country: Handle, routes: [Route]) -> Report {
     country,
     outcome,
     documents_needed: all_needed(promising + undetermined),
-    searches_needed: united(routes.flat_map(route => route.searches_needed)),
+    searches_needed: all_searches(routes),
     ready: routes.any(route => route.ready),
     promising,
     undetermined,
@@ -397,4 +447,16 @@ fn all_needed(routes: [Route]) -> List<Fact> {
   for route in routes { needed.extend(route.documents_needed) }
 
   needed.keys()
+}
+
+fn all_searches(routes: [Route]) -> List<NeededSearch> {
+  claim is_well_formed(result)
+  claim every subject: Subject {
+    every day: Int {
+      asks_for(result, subject, day)
+        == any route in routes { asks_for(route.searches_needed, subject, day) }
+    }
+  }
+
+  united(routes.flat_map(route => route.searches_needed))
 }

@@ -1,11 +1,13 @@
 // The searches that would show that each ancestor on a line kept the citizenship.
+part proofs/searches
+
 import json { Json }
-import ./dates { Day, Span }
-import ./family { EventKind, Person, Searches, Subject }
-import ./law { Country, LossCause, Rules, periods }
+import ./dates { Span }
+import ./family { EventKind, People, Person, Searches, Subject }
+import ./law { Country, LossCause, Rules, periods, rule_on }
 import ./lines { Ancestry, Line }
 import ./names { Handle }
-import ./runs { runs_of }
+import ./runs { are_runs, has_day, runs_of }
 
 pub data NeededSearch is Json { person: Handle, kind: EventKind, country: Handle, gaps: List<Span> }
 
@@ -23,18 +25,54 @@ pub fn searches_for(
   searches: Searches,
   country: Country,
 ) -> List<NeededSearch> {
-  var needed = List<NeededSearch>()
-  for at in 0..line.chain.size - 1 { needed += required_at(line, at, ancestry, country) }
-
-  for edit entry in needed {
-    entry.gaps = entry.subject().unsearched(entry.gaps, searches)
+  claim is_well_formed(result)
+  claim every subject: Subject {
+    every day: Int {
+      asks_for(result, subject, day)
+        == (must_search(line, subject, day, ancestry.people, country)
+          and not subject.is_covered(day, searches))
+    }
   }
 
-  united(needed)
+  var required = List<NeededSearch>()
+  for at in 0..line.chain.size - 1 {
+    invariant every subject: Subject {
+      every day: Int {
+        asks_for(required, subject, day) == any done in 0..at {
+          must_search_at(line, done, subject, day, ancestry.people, country)
+        }
+      }
+    }
+
+    required += required_at(line, at, ancestry, country)
+  }
+
+  united(still_needed(required, searches))
+}
+
+fn still_needed(required: [NeededSearch], searches: Searches) -> List<NeededSearch> {
+  claim every subject: Subject {
+    every day: Int {
+      asks_for(result, subject, day)
+        == (asks_for(required, subject, day) and not subject.is_covered(day, searches))
+    }
+  }
+
+  required.map(entry => {
+    subject = entry.subject()
+    NeededSearch(subject, subject.unsearched(entry.gaps, searches))
+  })
 }
 
 // What one ancestor would need if the client had no searches yet.
 fn required_at(line: Line, at: Int, ancestry: Ancestry, country: Country) -> List<NeededSearch> {
+  claim every subject: Subject {
+    every day: Int {
+      asks_for(result, subject, day)
+        == must_search_at(line, at, subject, day, ancestry.people, country)
+    }
+  }
+
   person = line.chain[at]
   (ancestor, child) = (ancestry.person(person), ancestry.person(line.chain[at + 1]))
   first = if at == 0 and line.origin is :naturalization(event) {
@@ -59,11 +97,19 @@ fn required_at(line: Line, at: Int, ancestry: Ancestry, country: Country) -> Lis
 }
 
 fn days_lost_by(cause: LossCause, days: Span, rules: Rules) -> List<Span> {
+  claim every day: Int {
+    has_day(result, day) == (days.has(day) and rule_on(rules, day).lost_by.has(cause))
+  }
+
   periods(rules, days).filter(period => period.rule.lost_by.has(cause)).map(period => period.days)
 }
 
 // A naturalization that's entered needs no search, since its record gives the date.
 fn places_to_search(ancestor: Person, child: Person, screened: Handle) -> List<Handle> {
+  claim every place: Handle {
+    result.has(place) == may_have_naturalized(place, ancestor, child, screened)
+  }
+
   var places: List<Handle> = copy ancestor.lived_in
   if child.born_in != ancestor.born_in { places.push(child.born_in) }
 
@@ -77,8 +123,23 @@ fn places_to_search(ancestor: Person, child: Person, screened: Handle) -> List<H
 
 // One entry for each subject that has a gap, in byte order.
 pub fn united(entries: [NeededSearch]) -> List<NeededSearch> {
+  claim is_well_formed(result)
+  claim every subject: Subject {
+    every day: Int {
+      asks_for(result, subject, day) == asks_for(entries, subject, day)
+    }
+  }
+
   var days = Map<Subject, List<Span>>()
-  for entry in entries {
+  for at, entry in entries {
+    invariant every _, spans in days { not spans.is_empty() }
+    invariant every subject: Subject {
+      every day: Int {
+        (days.get(subject) is some(spans) and has_day(spans, day))
+          == asks_for(entries[..at], subject, day)
+      }
+    }
+
     if not entry.gaps.is_empty() { days.get_or_insert(entry.subject(), []).extend(entry.gaps) }
   }
 
