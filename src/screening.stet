@@ -1,12 +1,16 @@
 // The report on one family under one country's rules.
+part proofs/screening
+
 import json { Json }
 import ./family { Fact, People, Records, Searches, Subject, adoption_of, birth_of, event_of }
 import ./law { Country }
 import ./lines { Ancestry, Chain, Line, is_line, is_linked }
 import ./names { Handle }
-import ./searches { NeededSearch, asks_for, is_well_formed, must_search, searches_for, united }
+import ./searches {
+  NeededSearch, asks_for, is_searched_country, is_well_formed, must_search, searches_for, united,
+}
 import ./transmission {
-  Step, always_holds, follow, is_verdict_at, may_be_loss, never_holds, possible_losses,
+  Step, Unknown, always_holds, follow, is_verdict_at, may_be_loss, never_holds, possible_losses,
 }
 
 pub type Outcome = holds | undetermined | broken

@@ -1,11 +1,11 @@
 // Follows a citizenship down one line, and explains each step. Nothing here can see the client's
 // records, so a missing document can't change a verdict.
-part history, proofs/order, proofs/transmission
+part history, proofs/order, proofs/transmission, proofs/unknown
 
 import json { Json }
 import ./dates { Day, Span, age }
 import ./family {
-  Dating, Event, EventKind, Fact, Family, People, Person, adoption_of, applicant, birth_of,
+  Dating, Event, EventKind, Events, Fact, Family, People, Person, adoption_of, applicant, birth_of,
   event_of, is_narrow,
 }
 import ./law { Country, LossCause, Rule, periods, rule_on }
