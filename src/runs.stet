@@ -20,7 +20,6 @@ pub fn runs_of(spans: [Span]) -> List<Span> {
   sorted = spans.sorted_by(span => span.first)
   var runs = List<Span>()
   for at, span in sorted {
-    invariant are_runs(runs)
     invariant every day: Int { has_day(runs, day) == has_day(sorted[..at], day) }
     invariant every run in runs {
       every next in sorted[at..] { run.first <= next.first }

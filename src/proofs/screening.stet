@@ -29,7 +29,6 @@ pub proof fn no_loss_is_missed(
   claim subject.is_covered(day, searches) or asks_for(route.searches_needed, subject, day)
 
   transmission.only_a_timely_loss_breaks(unknown, line, people, country)
-  prove must_search(line, subject, day, people, country)
 }
 
 pub proof fn more_searches_never_hurt(

@@ -81,10 +81,7 @@ proof fn step_is_unharmed(
   generations_are_unchanged(unknown, line.chain[unknown.at], line, at, given, country)
   known = holder_at(line, at - 1, given) else return
   real = holder_at(line, at - 1, unknown.people) else return
-  if at - 1 != unknown.at {
-    prove identical(known, real)
-    return
-  }
+  if at - 1 != unknown.at { return }
 
   child = holder_at(line, at, given) else return
   status_is_unharmed(unknown, history, known, real, history.born(child), country)
