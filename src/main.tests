@@ -1058,6 +1058,10 @@ fn set_up_customer(name: Str) -> Customer {
     expect client.put("{path}/searches/{id}", body).status() == 204
   }
 
+  for part in ["records/quit", "searches/kept"] {
+    expect client.delete("{path}/{part}").status() == 204
+  }
+
   expect client.get("{path}/screenings/kestria").contains(father)
   expect admin().put("/countries/veldra", rule_set(sample_law())).status() == 204
 
