@@ -1,7 +1,8 @@
 # Citizenship by Descent Screener
 An HTTP service, on Postgres, that tests each line of a client's ancestry against a country's dated
 rules. It reports the routes that hold, those that hang on an uncertain date, where each of the
-others breaks, and the documents still needed. NOTES.md has the open questions and the finer rules.
+others breaks, and the documents and searches still needed. NOTES.md has the open questions and the
+finer rules.
 
 ## Running it
 Build it with `stet build`, and then:
@@ -40,10 +41,13 @@ api POST /cases '{"people": {
     "events": {"oath": {"kind": "naturalization", "country": "us", "date": "1931"}}}}}'
 api PUT /cases/1/records/ann '{"proves": {"kind": "birth", "person": "applicant"},
   "description": "Long-form birth certificate"}'
+api PUT /cases/1/searches/otto '{"person": "grandpa", "kind": "renunciation", "country": "veldra",
+  "covers": "1890/1925", "description": "Certificate of no record, state archive"}'
 api GET /cases/1/screenings/veldra
 ```
 Ida's line breaks at Leo, who was born when only fathers passed the citizenship on. Otto's is
-undetermined until Ann learns whether his oath came after Leo's birth.
+undetermined until Ann learns whether his oath came after Leo's birth. It also needs searches to
+show that neither of them renounced, and Otto's still lacks `1926-01-01/1931-06-02`.
 
 ## API
 | Route | Who | What |
@@ -53,11 +57,12 @@ undetermined until Ann learns whether his oath came after Leo's birth.
 | `POST /token` | Signed in, except the admin | Replaces the caller's own token, and shows the new `token` once |
 | `GET /countries`, `GET /countries/:code` | Signed in | Lists the countries; shows one's rules |
 | `PUT`, `DELETE /countries/:code` | Adviser | Enters or replaces all of its rules; removes it |
-| `POST /cases` | Signed in | Opens a case, from `people` and any `records` |
+| `POST /cases` | Signed in | Opens a case, from `people` and any `records` and `searches` |
 | `GET /cases`, `GET /cases/:id` | Owner, adviser | Lists the cases; shows one |
 | `DELETE /cases/:id` | Owner | Removes it |
-| `PUT`, `DELETE /cases/:id/people/:handle` | Owner | Replaces one person, with their parents and events; removes them, with their links and records |
+| `PUT`, `DELETE /cases/:id/people/:handle` | Owner | Replaces one person, with their parents and events; removes them, with their links, records and searches |
 | `PUT`, `DELETE /cases/:id/records/:handle` | Owner | Replaces or removes one record |
+| `PUT`, `DELETE /cases/:id/searches/:handle` | Owner | Replaces or removes one search |
 | `GET /cases/:id/screenings/:country` | Owner, adviser | The report, from the present facts and rules |
 
 A list has `items`, and a `next` to pass as `?after=`. Opening a case can be retried safely with an
@@ -68,8 +73,8 @@ and whoever added the account, until its token is replaced. So call `POST /token
 given your first one. A token is good for one such call, and any other gets 401. Any other write
 that the old token had already begun may still finish, within about three seconds.
 
-- **A handle** names a country, a rule, a person, an event or a record, in up to 40 of `a-z`, `0-9`
-  and `-`. The person called `applicant` is the one who's screened.
+- **A handle** names a country, a rule, a person, an event, a record or a search, in up to 40 of
+  `a-z`, `0-9` and `-`. The person called `applicant` is the one who's screened.
 - **A date** in a case is `1921-03-04`, `1921-03`, `1921` or a range such as `1919/1923-06`. A report
   shows just the part of it that the family's other dates, and today's, leave possible.
 - **A rule** is in force from `starts_on` until the next one starts, and the first has no start.
@@ -82,13 +87,18 @@ that the old token had already begun may still finish, within about three second
   one who was naturalized in between doesn't.
 - **A record** `proves` a fact, which has a `kind` and a `person`. An `adoption` also names the
   `parent`, and a `naturalization` or a `renunciation` names the `event`.
+- **A search** certifies that a `person` had no event of its `kind` in a `country`, on any day that
+  it `covers`. It may start before their birth, but can't pass today (`in_future`), and they have to
+  be in the case (`unknown_person`). A change is refused as `contradicted` if searches would then
+  cover every day given for such an event.
+- **A person** may have `lived_in`, a list of up to five places.
 - **A report** has an `outcome` (`holds`, `undetermined` or `broken`), its routes under `promising`,
   `undetermined` and `broken`, and the facts that lack a record, under `documents_needed`.
 - **What a screening passed over** is in two more lists, which every report has, in byte order and
   with no repeats. Neither changes an outcome, a route or a document needed.
-  - `places_without_rules` has each birthplace or event's country, of the applicant or an ancestor,
-    that isn't the code of a country entered now. Any place is accepted, so look here for a slip
-    such as `arvenai` beside the usual `us`.
+  - `places_without_rules` has each birthplace, place lived in or event's country, of the applicant
+    or an ancestor, that isn't the code of a country entered now. Any place is accepted, so look here
+    for a slip such as `arvenai` beside the usual `us`.
   - `not_linked` has each person who's neither the applicant nor their ancestor by birth or adoption.
 - **A route** has its `line` of people, its `steps`, its own `documents_needed` and, if it's broken,
   the step that it `breaks_at`. A step has the `rules` in force, a `verdict`, `dates_to_confirm` and
@@ -96,6 +106,26 @@ that the old token had already begun may still finish, within about three second
   `no_birthright`, `parent_cannot_pass`, `parent_not_yet_citizen`, `generation_limit`,
   `adoption_not_recognized`, `adopted_too_late`, `lost_by_foreign_naturalization` and
   `lost_by_renunciation`.
+
+## Searches
+An application has to show that no ancestor had lost the citizenship by their child's birth. So a
+route that isn't broken needs these for each person on it but the applicant:
+- A renunciation search in the screened country.
+- A naturalization search in each place that they `lived_in`, and in their child's birthplace if it
+  isn't their own. That leaves out the screened country, and any where their naturalization is
+  entered.
+
+The days run from the ancestor's birth, or from the day after a naturalization that starts the route,
+through the child's birth. Uncertain dates give the earliest start and the latest end that are still
+possible. Only days when the rule in force makes that act a loss count.
+
+Each route's `searches_needed` has the `person`, `kind`, `country` and `gaps` of each search with
+days that aren't covered yet, in byte order. The report's unites them. A route is `ready` if it holds
+and needs no document and no search, and the report is `ready` if some route is.
+
+There are two limits:
+- A country that nobody entered for an ancestor isn't searched, so fill in `lived_in`.
+- A search never narrows an event's date. If yours rules out part of one, correct that date yourself.
 
 ## What's proved, and what's tested
 A screening first narrows each range of dates, and then judges each line on the ranges that are left.
@@ -107,7 +137,8 @@ Proved of the narrowing:
   undetermined, unless its steps can each pass but not together. That is, an undetermined line fails
   on some choice of days that's in order, and each of its steps passes on some such choice.
 
-Proved of the report that `screen` returns, for all families, records, rules and entered countries:
+Proved of the report that `screen` returns, for all families, records, searches, rules and entered
+countries:
 - There's one route for each birth or naturalization in the country, of the applicant or an
   ancestor, and each way down to the applicant. There's one for each branch with neither, and there
   are no others.
@@ -118,16 +149,25 @@ Proved of the report that `screen` returns, for all families, records, rules and
   exact has no undetermined line.
 - A broken line is shown as far as the first step that can't pass, and any other is shown whole.
 - The report holds exactly when some line does, and is broken exactly when all are. Each route is
-  listed under its outcome, which no record changes.
+  listed under its outcome, which no record or search changes.
 - Of the documents that a line rests on, it asks for just those that aren't on record, unless it's
   broken. The report asks for just those that its lines do.
+- A live route's gaps are just the days to be searched that no matching search covers, and a broken
+  one has none. The report's are just its routes'. Entries are in order and never empty or repeated,
+  and gaps are unbroken runs, earliest first. `ready` is true exactly as described above.
+- If one more event in an ancestor's life, in a country to be searched, could break a live route, its
+  day is covered or in one of that route's gaps. This leaves out anyone who already has all 10 events.
+- Adding a search never adds a day to a route's gaps, or stops it from being ready.
 - It lists just those places of the applicant and their ancestors that aren't among the entered
   countries, in order and once each. Finding which countries are entered is only tested.
 - It lists as not linked just those who are on no way up from the applicant, in order and once each.
 
+Proved of the check on searches: it refuses exactly when one is of an unknown person, passes today
+or helps to cover every day of a matching event. That each save runs it is only tested.
+
 Where the proofs stop:
-- What a line means is written in src/history.stet, and what it rests on in src/screening.stet. Those
-  follow NOTES.md's reading of the spec.
+- What a line means is written in src/history.stet, what it rests on in src/screening.stet, and what
+  has to be searched in src/proofs/searches.stet. Those follow NOTES.md's reading of the spec.
 - "Every combination" includes any that are still out of order, where narrowed ranges overlap.
   That's why a line whose steps can each pass, but not together, is undetermined and not broken.
 - They start from a family that has been loaded and accepted, and end before the report is written
@@ -141,9 +181,11 @@ Only tested:
   for just the days that are in order. Both are compared with the model, as is each line's outcome.
 - That removing the people who aren't linked leaves the rest of a report as it was, where their
   dates narrow nobody else's.
+- That two reports which differ only in searches and `lived_in` have the same outcomes, steps and
+  documents.
 - Reading dates, and the other reasons for which a family is refused.
-- Storage, retries, changes made at the same time, and that the reply is `screen`'s report on the
-  narrowed family.
+- Storage, cases saved by earlier versions, retries, changes made at the same time, and that the
+  reply is `screen`'s report on the narrowed family.
 - That only a case's owner changes it, that no reply to another client depends on who is in it, and
   that only advisers change the rules.
 - That only an account's holder and the admin replace its token, and that a token is good for one
