@@ -41,13 +41,13 @@ api POST /cases '{"people": {
     "events": {"oath": {"kind": "naturalization", "country": "us", "date": "1931"}}}}}'
 api PUT /cases/1/records/ann '{"proves": {"kind": "birth", "person": "applicant"},
   "description": "Long-form birth certificate"}'
-api PUT /cases/1/searches/otto '{"person": "grandpa", "kind": "renunciation", "country": "veldra",
-  "covers": "1890/1925", "description": "Certificate of no record, state archive"}'
+api PUT /cases/1/searches/leo '{"person": "dad", "kind": "renunciation", "country": "veldra",
+  "covers": "1940/1955", "description": "Certificate of no record, state archive"}'
 api GET /cases/1/screenings/veldra
 ```
 Ida's line breaks at Leo, who was born when only fathers passed the citizenship on. Otto's is
-undetermined until Ann learns whether his oath came after Leo's birth. It also needs searches to
-show that neither of them renounced, and Otto's still lacks `1926-01-01/1931-06-02`.
+undetermined until Ann learns whether his oath came after Leo's birth. It also needs a search to show
+that Leo hadn't renounced by her birth, and the one that she has leaves `1956-01-01/1962-04-12`.
 
 ## API
 | Route | Who | What |
@@ -181,8 +181,7 @@ Only tested:
   for just the days that are in order. Both are compared with the model, as is each line's outcome.
 - That removing the people who aren't linked leaves the rest of a report as it was, where their
   dates narrow nobody else's.
-- That two reports which differ only in searches and `lived_in` have the same outcomes, steps and
-  documents.
+- That `lived_in` changes no outcome, step or document, and that searches change no step's reasons.
 - Reading dates, and the other reasons for which a family is refused.
 - Storage, cases saved by earlier versions, retries, changes made at the same time, and that the
   reply is `screen`'s report on the narrowed family.
