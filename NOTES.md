@@ -1,7 +1,10 @@
 # Notes
 
 ## Open questions about the spec
-None.
+- Should a country be searched after all if the ancestor's naturalization there came before the one
+  that starts the route, or on a day when it was no loss? They could have naturalized there again. As
+  the ticket says, any naturalization that's entered leaves its country out, so that route can be
+  ready with no such search.
 
 ## What must always hold
 1. Each step is judged by the rule in force on the child's birth date, and by the parent's status on
