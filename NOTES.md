@@ -1,10 +1,10 @@
 # Notes
 
 ## Open questions about the spec
-- Should a country be searched after all if the ancestor's naturalization there came before the one
-  that starts the route, or on a day when it was no loss? They could have naturalized there again. As
-  the ticket says, any naturalization that's entered leaves its country out, so that route can be
-  ready with no such search.
+- Should a client be told that another client's case has a birth on record? The ticket says "another
+  case", but that would let any client test a name, a birthplace and a date against everyone's
+  families, which rule 6 forbids. So a client's `on_file_elsewhere` draws on just their own cases, and
+  an adviser's on all. Telling the client would take the relative's consent, which nothing records.
 
 ## What must always hold
 1. Each step is judged by the rule in force on the child's birth date, and by the parent's status on
@@ -25,6 +25,9 @@
    covered.
 10. Searches and `lived_in` never change an outcome, a step or which documents are needed.
 11. Adding a search never adds a day to the gaps, or stops a route from being ready.
+12. A case is listed in `on_file_elsewhere` only while it has a record of that person's birth.
+13. What's on file elsewhere changes nothing else in my report. A document is needed until my own
+    case has its record.
 
 ## Other rules
 - A loss is judged by the rule in force on the event's day, so a later law neither restores nor
@@ -37,6 +40,10 @@
   show that, for each ancestor on a live route, and a route isn't ready without them.
 - A place in `lived_in` is searched even if it's the ancestor's own birthplace. The list is kept as
   it's given, and a repeat counts toward its five places but is searched once.
+- An ancestor's naturalization leaves its country unsearched, even on a day when it was no loss. The
+  exception is for the ancestor whose naturalization starts the route: another of theirs doesn't, if
+  its latest day is on or before that one's earliest, after narrowing. Its country is then searched
+  like any other, so only if it's in `lived_in`, or is their child's birthplace and not their own.
 - Searches contradict an event only by covering every day that was given for it, even days that
   narrowing drops. The refusal names the event, whichever change came last.
 - A line starts with a birth or a naturalization in the country. Nobody is presumed to be a citizen
@@ -61,6 +68,8 @@
 - A record is the client's word that they hold a document. Nothing is uploaded or verified, and a
   record stays when its date, its place or the person's parents are corrected. A change that removes
   its event or adoption is refused.
+- The five cases that `on_file_elsewhere` gives for a birth are the lowest of those that the caller
+  can read. A case counts even if its own dates clash.
 - Routes with the fewest documents plus entries in `searches_needed` come first, and then those from
   the nearer ancestor. The report's documents follow its routes, so a search can change their order.
 - A family is refused if someone is their own ancestor or has two birth mothers or fathers, or if no
