@@ -834,6 +834,51 @@ test "searches start the day after the naturalization that starts a line, and en
   })
 }
 
+// Her grandfather naturalized in the US, and in Arvenia.
+fn with_both_oaths(in_us: Str, in_arvenia: Str) -> Family {
+  var family = emigrant_family()
+  family.people["grandpa"].born = span("1880")
+  naturalize(edit family, "grandpa", "us", in_us)
+  naturalize(edit family, "grandpa", "arvenia", in_arvenia)
+  family
+}
+
+test "someone who regained the citizenship is searched for a second naturalization" {
+  with_server(() => {
+    var family = with_both_oaths("1905", "1912")
+    renunciations: List<Text> = [
+      usual_searches[0],
+      "grandpa renunciation arvenia [1912-01-02/1931-06-02]",
+    ]
+    report = read_report(admin(), open_case(admin(), family))
+    expect report.promising.map(route => route.steps[0].event) == ["oath-arvenia"]
+    expect listed(report.promising[0].searches_needed)
+      == [renunciations[0], "grandpa naturalization us [1912-01-02/1931-06-02]", renunciations[1]]
+
+    again = Event { kind: :naturalization, country: "us", date: span("1940") }
+    family.people["grandpa"].events["again"] = again
+    expect searches_needed(family) == renunciations
+
+    // An earlier oath doesn't add its country to those that are searched.
+    naturalize(edit family, "grandpa", "peru", "1901")
+    expect searches_needed(family) == renunciations
+    family.people["grandpa"].lived_in = ["peru"]
+    expect searches_needed(family)[1] == "grandpa naturalization peru [1912-01-02/1931-06-02]"
+  })
+}
+
+fn is_us_searched(family: Family) -> Bool {
+  searches_needed(family).any(entry => entry.starts_with("grandpa naturalization us"))
+}
+
+test "the first naturalization has to be over by the earliest day of regaining, once narrowed" {
+  with_server(() => {
+    expect is_us_searched(with_both_oaths("1905/1912-01-01", "1912"))
+    expect not is_us_searched(with_both_oaths("1905/1912-01-02", "1912"))
+    expect is_us_searched(with_both_oaths("1880-01-01", "1870/1912"))
+  })
+}
+
 test "the applicant needs no search" {
   with_server(() => {
     var family = with_births_on_record(only_applicant("1962", "arvenia"))

@@ -207,10 +207,15 @@ data SearchDay { person: Handle, kind: EventKind, country: Handle, day: Day }
 
 const all_places: List<Handle> = ["veldra", "us", "u-s", "ca"]
 
-fn is_to_be_searched(event: Event, ancestor: Person, child: Person) -> Bool {
+// `gained` is the step by which the ancestor got the citizenship.
+fn is_to_be_searched(event: Event, ancestor: Person, gained: Step, child: Person) -> Bool {
   place = event.country
   if event.kind == :renunciation { return place == "veldra" }
   for _, entered in ancestor.events {
+    if gained.event is some(oath) and entered.date.last <= ancestor.events[oath].date.first {
+      continue
+    }
+
     if entered.kind == :naturalization and entered.country == place { return false }
   }
 
@@ -244,7 +249,8 @@ fn days_to_search(route: Route, family: Family, rules: [Rule]) -> List<SearchDay
       }
 
       for event in events_on(day) {
-        if is_to_be_searched(event, ancestor, child) and is_loss(event, law_on(rules, day)) {
+        if is_to_be_searched(event, ancestor, route.steps[at], child)
+            and is_loss(event, law_on(rules, day)) {
           found.push(SearchDay { person, kind: event.kind, country: event.country, day })
         }
       }
@@ -755,7 +761,7 @@ test "an unknown loss that breaks a live route is on a day that's covered or ask
     (person, child) = (route.line[at], truth.people[route.line[at + 1]])
     for day in truth.people[person].born.first..20 {
       for event in events_on(day) {
-        if not is_to_be_searched(event, truth.people[person], child) { continue }
+        if not is_to_be_searched(event, family.people[person], route.steps[at], child) { continue }
         unknown = SearchDay { person, kind: event.kind, country: event.country, day }
         if unknown.is_covered(family) or asked.has(unknown) { continue }
 

@@ -7,7 +7,8 @@ import ./law { Country }
 import ./lines { Ancestry, Chain, Line, is_line, is_linked }
 import ./names { Handle }
 import ./searches {
-  NeededSearch, asks_for, is_searched_country, is_well_formed, must_search, searches_for, united,
+  NeededSearch, asks_for, is_searched_country, is_well_formed, must_search, naturalized_from,
+  searches_for, united,
 }
 import ./transmission {
   Step, Unknown, always_holds, follow, is_verdict_at, may_be_loss, never_holds, possible_losses,

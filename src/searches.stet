@@ -2,7 +2,7 @@
 part proofs/searches
 
 import json { Json }
-import ./dates { Span }
+import ./dates { Day, Span }
 import ./family { EventKind, People, Person, Searches, Subject }
 import ./law { Country, LossCause, Rules, periods, rule_on }
 import ./lines { Ancestry, Line }
@@ -75,12 +75,13 @@ fn required_at(line: Line, at: Int, ancestry: Ancestry, country: Country) -> Lis
 
   person = line.chain[at]
   (ancestor, child) = (ancestry.person(person), ancestry.person(line.chain[at + 1]))
-  first = if at == 0 and line.origin is :naturalization(event) {
-    ancestor.events[event].date.first + 1
+  naturalized: Day? = if at == 0 and line.origin is :naturalization(event) {
+    ancestor.events[event].date.first
   } else {
-    ancestor.born.first
+    none
   }
 
+  first = if naturalized is some(since) { since + 1 } else { ancestor.born.first }
   if first > child.born.last { return [] }
 
   days = Span { first, last: child.born.last }
@@ -92,8 +93,9 @@ fn required_at(line: Line, at: Int, ancestry: Ancestry, country: Country) -> Lis
   }
 
   gaps = days_lost_by(:foreign_naturalization, days, country.rules)
-  [renunciation] + places_to_search(ancestor, child, country.code)
-    .map(place => NeededSearch { person, kind: :naturalization, country: place, gaps })
+  [renunciation]
+    + places_to_search(ancestor, naturalized, child, country.code)
+      .map(place => NeededSearch { person, kind: :naturalization, country: place, gaps })
 }
 
 fn days_lost_by(cause: LossCause, days: Span, rules: Rules) -> List<Span> {
@@ -104,10 +106,17 @@ fn days_lost_by(cause: LossCause, days: Span, rules: Rules) -> List<Span> {
   periods(rules, days).filter(period => period.rule.lost_by.has(cause)).map(period => period.days)
 }
 
-// A naturalization that's entered needs no search, since its record gives the date.
-fn places_to_search(ancestor: Person, child: Person, screened: Handle) -> List<Handle> {
+// A naturalization that's entered needs no search, since its record gives the date. But one that's
+// over by `naturalized`, the earliest day of the one that starts the line, could have been
+// repeated.
+fn places_to_search(
+  ancestor: Person,
+  naturalized: Day?,
+  child: Person,
+  screened: Handle,
+) -> List<Handle> {
   claim every place: Handle {
-    result.has(place) == may_have_naturalized(place, ancestor, child, screened)
+    result.has(place) == may_have_naturalized(place, ancestor, naturalized, child, screened)
   }
 
   var places: List<Handle> = copy ancestor.lived_in
@@ -116,7 +125,9 @@ fn places_to_search(ancestor: Person, child: Person, screened: Handle) -> List<H
   places.filter(
     place => place != screened
       and not ancestor.events.any(
-        (_, event) => event.kind == :naturalization and event.country == place
+        (_, event) => event.kind == :naturalization
+          and event.country == place
+          and (naturalized is not some(since) or since < event.date.last)
       )
   )
 }

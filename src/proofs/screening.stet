@@ -25,7 +25,13 @@ pub proof fn no_loss_is_missed(
   require people.get(subject.person) is some(ancestor)
     and people.get(line.chain[unknown.at + 1]) is some(child)
     and ancestor.born.first <= day
-    and is_searched_country(subject, ancestor, child, country.code)
+    and is_searched_country(
+      subject,
+      ancestor,
+      naturalized_from(line, unknown.at, ancestor),
+      child,
+      country.code,
+    )
   claim subject.is_covered(day, searches) or asks_for(route.searches_needed, subject, day)
 
   transmission.only_a_timely_loss_breaks(unknown, line, people, country)

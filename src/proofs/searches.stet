@@ -31,7 +31,13 @@ spec fn must_search_at(
 
   lost_by = rule_on(country.rules, day).lost_by
   subject.person == id
-    and is_searched_country(subject, ancestor, child, country.code)
+    and is_searched_country(
+      subject,
+      ancestor,
+      naturalized_from(line, at, ancestor),
+      child,
+      country.code,
+    )
     and has_begun
     and day <= child.born.last
     and match subject.kind {
@@ -40,14 +46,21 @@ spec fn must_search_at(
     }
 }
 
+// The earliest day of this ancestor's naturalization, if that's what starts the line.
+pub spec fn naturalized_from(line: Line, at: Int, ancestor: Person) -> Day? {
+  :naturalization(name) = line.origin else return none
+  if at == 0 { ancestor.events.get(name)?.date.first } else { none }
+}
+
 pub spec fn is_searched_country(
   subject: Subject,
   ancestor: Person,
+  naturalized: Day?,
   child: Person,
   screened: Handle,
 ) -> Bool {
   match subject.kind {
-    :naturalization => may_have_naturalized(subject.country, ancestor, child, screened)
+    :naturalization => may_have_naturalized(subject.country, ancestor, naturalized, child, screened)
     :renunciation => subject.country == screened
   }
 }
@@ -55,13 +68,16 @@ pub spec fn is_searched_country(
 spec fn may_have_naturalized(
   place: Handle,
   ancestor: Person,
+  naturalized: Day?,
   child: Person,
   screened: Handle,
 ) -> Bool {
   (ancestor.lived_in.has(place) or (place == child.born_in and place != ancestor.born_in))
     and place != screened
     and not any _, event in ancestor.events {
-      event.kind == :naturalization and event.country == place
+      event.kind == :naturalization
+        and event.country == place
+        and not (naturalized is some(since) and event.date.last <= since)
     }
 }
 
