@@ -173,19 +173,30 @@ pub data FamilyRows {
   searches: sql.Rows<Searches>,
 }
 
-pub fn seen_family(user: MaybeStaff<Identity>, case_id: Int) -> FamilyRows {
-  cases = if user.staff is some(adviser) {
-    Cases.whole().for_staff(adviser).as_parents()
-  } else {
-    Cases.as_parents(user.caller.owner())
-  }
+fn seen_as_parents(user: MaybeStaff<Identity>) -> sql.Parents<Cases> {
+  adviser = user.staff else return Cases.as_parents(user.caller.owner())
+  Cases.whole().for_staff(adviser).as_parents()
+}
 
+pub fn seen_family(user: MaybeStaff<Identity>, case_id: Int) -> FamilyRows {
+  cases = seen_as_parents(user)
   FamilyRows {
     people: People.under(cases).readable().where("case_id = {case_id}"),
     parentages: Parentages.under(cases).readable().where("case_id = {case_id}"),
     events: Events.under(cases).readable().where("case_id = {case_id}"),
     records: Records.under(cases).readable().where("case_id = {case_id}"),
     searches: Searches.under(cases).readable().where("case_id = {case_id}"),
+  }
+}
+
+pub data OtherFamilies { people: sql.Rows<People>, records: sql.Rows<Records> }
+
+// A client gets just their own, since even a case's number would tell them who is in it.
+pub fn seen_other_families(user: MaybeStaff<Identity>, case_id: Int) -> OtherFamilies {
+  cases = seen_as_parents(user)
+  OtherFamilies {
+    people: People.under(cases).readable().where("case_id <> {case_id}"),
+    records: Records.under(cases).readable().where("case_id <> {case_id}"),
   }
 }
 

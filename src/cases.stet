@@ -9,6 +9,7 @@ import server/row
 import server/verbs { Verbs }
 import ./access { Identity }
 import ./countries
+import ./elsewhere
 import ./family { Family, Person, Record, Search, narrowed }
 import ./family_store
 import ./lines { Ancestry }
@@ -75,13 +76,15 @@ fn screen_case(
   id: Int,
   country: Handle,
 ) -> http.Response {
-  (family, law, entered) = db.snapshot(tx => {
+  (family, law, entered, births) = db.snapshot(tx => {
     loaded = family_store.load(edit tx, access.seen_family(user, id))
     places = loaded.people.values().flat_map(person => person.places())
+    names = loaded.people.map((_, person) => person.name)
     (
       loaded,
       error.found(countries.find(edit tx, country)),
       countries.entered_among(edit tx, places),
+      family_store.recorded_births(edit tx, access.seen_other_families(user, id), names),
     )
   })
 
@@ -93,7 +96,9 @@ fn screen_case(
       panic("a family is only saved if it can be screened")
     }
 
-    json.encode(screening.screen(ancestry, family.records, family.searches, law, entered))
+    var report = screening.screen(ancestry, family.records, family.searches, law, entered)
+    report.on_file_elsewhere = elsewhere.on_file(report.documents_needed, family.people, births)
+    json.encode(report)
   }))
 }
 

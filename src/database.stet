@@ -132,5 +132,14 @@ pub Migrations is db.Schema {
           foreign key (case_id, person) references person initially deferred)
         """,
     ),
+    // These two find a person's birth on record in other cases.
+    db.step(
+      "index_person_by_name",
+      "create index concurrently if not exists person_by_name on person (name)",
+    ),
+    db.step(
+      "index_record_by_person",
+      "create index concurrently if not exists record_by_person on record (case_id, person, kind)",
+    ),
   ]
 }

@@ -3,8 +3,9 @@ import error
 import sql { Row }
 import time
 import server/db { Tx }
-import ./access { FamilyRows, OwnFamily }
+import ./access { FamilyRows, OtherFamilies, OwnFamily }
 import ./dates { Day, Span }
+import ./elsewhere { RecordedBirth }
 import ./family { Event, Family, Parentage, Person, Record, Refusal, Residences, Search }
 import ./lines { Ancestry }
 import ./names { Handle, Name }
@@ -53,6 +54,16 @@ pub fn load(edit tx: Tx, rows: FamilyRows) -> Family {
   }
 
   family
+}
+
+pub fn recorded_births(edit tx: Tx, rows: OtherFamilies, names: [Name]) -> List<RecordedBirth> {
+  tx.all<RecordedBirth>("""
+    select case_id, name, born, born_in from {rows.people}
+    where name = any({names}) and exists (
+      select 1 from {rows.records}
+      where record.case_id = person.case_id and record.person = person.handle
+        and record.kind = 'birth')
+    """)
 }
 
 // Saves a new case's family, or fails with 422.

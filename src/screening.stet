@@ -2,6 +2,7 @@
 part proofs/screening
 
 import json { Json }
+import ./elsewhere { OnFile }
 import ./family { Fact, People, Records, Searches, Subject, adoption_of, birth_of, event_of }
 import ./law { Country }
 import ./lines { Ancestry, Chain, Line, is_line, is_linked }
@@ -39,6 +40,8 @@ pub data Report is Json {
   ready: Bool,
   places_without_rules: List<Handle> = [],
   not_linked: List<Handle> = [],
+  // This is filled in afterward, so that `screen` never sees another case.
+  on_file_elsewhere: List<OnFile> = [],
 }
 
 spec fn Report.routes(self) -> [Route] { @promising + @undetermined + @broken }
