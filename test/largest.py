@@ -110,6 +110,28 @@ def most_traveled_family():
     return {"people": people}
 
 
+def family_of_namesakes():
+    """All 200 people start a live line, and each is the same person as any other."""
+    family = most_traveled_family()
+    for person in family["people"].values():
+        person.update(born_in=COUNTRY, lived_in=[], events={})
+    return family
+
+
+def fill_account_with_namesakes():
+    client = call(ADMIN, "POST", "/accounts", 201, {"name": "Eva", "role": "client"})["token"]
+    family = family_of_namesakes()
+    case = f"/cases/{call(client, 'POST', '/cases', 201, family)['id']}"
+    family["records"] = {
+        person: {"proves": {"kind": "birth", "person": person}, "description": "A copy"}
+        for person in family["people"]
+    }
+    others = [call(client, "POST", "/cases", 201, family)["id"] for _ in range(99)]
+    for token in [client, ADMIN]:
+        listed = call(token, "GET", f"{case}/screenings/{COUNTRY}", 200)["on_file_elsewhere"]
+        assert listed == [{"person": name, "cases": others[:5]} for name in sorted(family["people"])]
+
+
 def wait_until_up():
     for _ in range(300):
         try:
@@ -125,6 +147,9 @@ def run():
     call(ADMIN, "PUT", f"/countries/{COUNTRY}", 204, largest_rules())
     assert len(call(client, "GET", f"/countries/{COUNTRY}", 200)["rules"]) == 30
 
+    # These come first, so that each screening below has 19,800 namesakes on record.
+    fill_account_with_namesakes()
+
     family = largest_family()
     case = f"/cases/{call(client, 'POST', '/cases', 201, family)['id']}"
     assert call(client, "GET", case, 200) == family
@@ -138,6 +163,11 @@ def run():
     gaps = sorted(len(entry["gaps"]) for entry in report["searches_needed"])
     assert gaps == [15] * (6 * (len(linked) - 1) - 1) + [315]
     assert max(len(route["searches_needed"]) for route in report["undetermined"]) == 6 * 12
+    assert report["on_file_elsewhere"] == []
+
+    advisers = call(ADMIN, "GET", f"{case}/screenings/{COUNTRY}", 200)
+    assert [entry["person"] for entry in advisers["on_file_elsewhere"]] == sorted(linked)
+    assert {**advisers, "on_file_elsewhere": []} == report
 
     applicant = family["people"]["applicant"]
     applicant["name"] = "Ann"
