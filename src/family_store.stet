@@ -56,13 +56,17 @@ pub fn load(edit tx: Tx, rows: FamilyRows) -> Family {
   family
 }
 
+// The lateral join makes Postgres start from the names. Given an `exists`, it may start from every
+// record, and search the names again for each.
 pub fn recorded_births(edit tx: Tx, rows: OtherFamilies, names: [Name]) -> List<RecordedBirth> {
   tx.all<RecordedBirth>("""
     select case_id, name, born, born_in from {rows.people}
-    where name = any({names}) and exists (
+    cross join lateral (
       select 1 from {rows.records}
       where record.case_id = person.case_id and record.person = person.handle
-        and record.kind = 'birth')
+        and record.kind = 'birth'
+      limit 1) as certificate
+    where name = any({names})
     """)
 }
 
