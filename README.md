@@ -100,12 +100,30 @@ that the old token had already begun may still finish, within about three second
     or an ancestor, that isn't the code of a country entered now. Any place is accepted, so look here
     for a slip such as `arvenai` beside the usual `us`.
   - `not_linked` has each person who's neither the applicant nor their ancestor by birth or adoption.
+- **What's on file elsewhere** is in `on_file_elsewhere`, which every report has (see below).
 - **A route** has its `line` of people, its `steps`, its own `documents_needed` and, if it's broken,
   the step that it `breaks_at`. A step has the `rules` in force, a `verdict`, `dates_to_confirm` and
   `obstacles`, each with a `reason` and whether it `is_certain`. The reasons are `no_tie_to_country`,
   `no_birthright`, `parent_cannot_pass`, `parent_not_yet_citizen`, `generation_limit`,
   `adoption_not_recognized`, `adopted_too_late`, `lost_by_foreign_naturalization` and
   `lost_by_renunciation`.
+
+## Births on file elsewhere
+A relative's case may already have a birth certificate that yours needs. `on_file_elsewhere` has an
+entry for each birth in the report's `documents_needed` that's on record in another case, such as
+`{"person": "grandpa", "cases": [2, 7]}`. `person` is their handle in the screened case, and entries
+are in its byte order. `cases` has the lowest five of those cases' numbers, ascending.
+
+Two people are the same if their `name` and `born_in` are exactly equal, and their birth dates, as
+given, share a day. Their handles needn't match, and the other needn't be linked to an applicant.
+
+The list changes nothing else in the report: a document is needed until your own case has its record.
+It has these limits:
+- It draws on the cases that the caller can read. So a client is told only of their own other cases,
+  and has to ask an adviser, who is told of everyone's.
+- A name that's spelled differently isn't found, even `otto` for `Otto`.
+- A namesake may be found, so check the certificate before you count on it.
+- Other kinds of document, and searches, aren't looked for.
 
 ## Searches
 An application has to show that no ancestor had lost the citizenship by their child's birth. So a
@@ -158,11 +176,16 @@ countries:
   one has none. The report's are just its routes'. Entries are in order and never empty or repeated,
   and gaps are unbroken runs, earliest first. `ready` is true exactly as described above.
 - If one more event in an ancestor's life, in a country to be searched, could break a live route, its
-  day is covered or in one of that route's gaps. This leaves out anyone who already has all 10 events.
+  day is covered or in one of that route's gaps. This leaves out anyone who already has all 10 events,
+  and a second naturalization in a country that an entered one leaves out.
 - Adding a search never adds a day to a route's gaps, or stops it from being ready.
 - It lists just those places of the applicant and their ancestors that aren't among the entered
   countries, in order and once each. Finding which countries are entered is only tested.
 - It lists as not linked just those who are on no way up from the applicant, in order and once each.
+
+Proved of `on_file_elsewhere`, given the births that were found on record: it has one entry for each
+needed birth that matches one of those, and no other, in order, with just the lowest five matching
+cases. Finding those births, in just the other cases that the caller can read, is only tested.
 
 Proved of the check on searches: it refuses exactly when one is of an unknown person, passes today
 or helps to cover every day of a matching event. That each save runs it is only tested.
@@ -184,6 +207,8 @@ Only tested:
 - That removing the people who aren't linked leaves the rest of a report as it was, where their
   dates narrow nobody else's.
 - That `lived_in` changes no outcome, step or document, and that searches change no step's reasons.
+- That a case is listed as having a birth on file only while it has that record, that the dates
+  compared are those that were given, and that the list changes nothing else in the report.
 - Reading dates, and the other reasons for which a family is refused.
 - Storage, cases saved by earlier versions, retries, changes made at the same time, and that the
   reply is `screen`'s report on the narrowed family.
@@ -192,7 +217,7 @@ Only tested:
 - That only an account's holder and the admin replace its token, and that a token is good for one
   replacement, even if several requests race.
 - That no request makes the server fail. A search sends generated ones, and test/largest.py sends
-  the largest rule set and case that are allowed.
+  the largest rule set and case that are allowed, and fills an account with namesakes.
 
 Checked at run time: a family is checked whole before each save, and a rule set has to cover every
 day once whenever it's entered or loaded.
