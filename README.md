@@ -148,55 +148,62 @@ There are two limits:
 - A search never narrows an event's date. If yours rules out part of one, correct that date yourself.
 
 ## What's proved, and what's tested
-A screening first narrows each range of dates, and then judges each line on the ranges that are left.
+A *line* is one way that the citizenship could have come down to the applicant, and a *route* is the
+report's account of it. A route is *live* if it isn't broken. A family's days are *in order* if each
+parent is born before their child, nothing happens to anyone before their birth, and nothing is after
+today. A screening first *narrows* each range of dates, by dropping the days that can't be in order.
+Then it judges each line on the days that are left.
 
-Proved of the narrowing:
-- No choice of days that's in order is dropped, and no family that has one is refused for its dates.
-- No range gains a day, and nothing else about the people changes.
-- It drops enough that a date which can't change a line's outcome never leaves that line
-  undetermined, unless its steps can each pass but not together. That is, an undetermined line fails
-  on some choice of days that's in order, and each of its steps passes on some such choice.
+Proved of dates and outcomes:
+- Narrowing keeps every choice of days that's in order, and refuses no family that has one. It adds
+  no day, and changes nothing but dates.
+- Each step from parent to child is judged by the rule in force on the child's birth date, and the
+  parent's status on that day. Someone whose adoption counts is taken as a citizen from birth.
+- A line holds exactly when it would on every combination of the days that are left, and is broken
+  exactly when it would on none. The same goes for each step. So a family whose dates are all exact
+  has no undetermined line.
+- An undetermined line could really fail, and each of its steps could really pass, on days that are
+  in order. But its steps may be unable to pass together, so it may have no chance of holding.
+- The report holds exactly when some line does, and is broken exactly when all are. No record or
+  search changes an outcome.
 
-Proved of the report that `screen` returns, for all families, records, searches, rules and entered
-countries:
-- There's one route for each birth or naturalization in the country, of the applicant or an
-  ancestor, and each way down to the applicant. There's one for each branch with neither, and there
-  are no others.
-- A line has a step for each parent and child, which shows those two and the child's birth date.
-  It's judged by the rule in force on that date, and the parent's status on that day.
-- A line holds exactly when it would on every combination of days in its people's ranges, and is
-  broken exactly when it would on none. The same goes for each step. So a family whose dates are all
-  exact has no undetermined line.
-- A broken line is shown as far as the first step that can't pass, and any other is shown whole.
-- The report holds exactly when some line does, and is broken exactly when all are. Each route is
-  listed under its outcome, which no record or search changes.
-- Of the documents that a line rests on, it asks for just those that aren't on record, unless it's
-  broken. The report asks for just those that its lines do.
-- A live route's gaps are just the days to be searched that no matching search covers, and a broken
-  one has none. The report's are just its routes'. Entries are in order and never empty or repeated,
-  and gaps are unbroken runs, earliest first. `ready` is true exactly as described above.
-- If one more event in an ancestor's life, in a country to be searched, could break a live route, its
-  day is covered or in one of that route's gaps. This leaves out anyone who already has all 10 events,
-  and a second naturalization in a country that an entered one leaves out.
+Proved of routes and documents:
+- Each birth or naturalization in the country, of the applicant or an ancestor, has one route for
+  each way down to the applicant. Each branch with neither has one too, and there are no others.
+- Each route is listed under its outcome. It has a step for each parent and child, which shows those
+  two and the child's birth date. A broken route stops at the first step that can't pass.
+- A live route asks for just the documents that it rests on and that aren't on record, and a broken
+  one for none. The report asks for just those that its routes do.
+
+Proved of searches:
+- A live route's gaps are just the days that "Searches" above calls for and that no matching search
+  covers. A broken route has none, and the report's are just its routes'. Entries are sorted and never
+  empty or repeated, and gaps are unbroken runs, earliest first.
+- If one event that nobody entered could break a live route, its day is covered by a search or is in
+  that route's gaps. This is only for an ancestor with fewer than 10 events, and a country that's to
+  be searched for them. So it leaves out the applicant's own events, a country that nobody entered,
+  and a country that isn't searched because a naturalization there is already entered.
+- A route is `ready` exactly when it holds and needs no document or search, and the report is when
+  some route is.
 - Adding a search never adds a day to a route's gaps, or stops it from being ready.
-- It lists just those places of the applicant and their ancestors that aren't among the entered
-  countries, in order and once each. Finding which countries are entered is only tested.
-- It lists as not linked just those who are on no way up from the applicant, in order and once each.
+- The check on searches refuses exactly when one is of an unknown person, passes today or helps to
+  cover every day of a matching event. That each save runs this check is only tested.
 
-Proved of `on_file_elsewhere`, given the births that were found on record: it has one entry for each
-needed birth that matches one of those, and no other, in order, with just the lowest five matching
-cases. Finding those births, in just the other cases that the caller can read, is only tested.
-
-Proved of the check on searches: it refuses exactly when one is of an unknown person, passes today
-or helps to cover every day of a matching event. That each save runs it is only tested.
+Proved of the report's other lists, each of which is sorted and has no repeats:
+- `places_without_rules` has just those places of the applicant and their ancestors that aren't
+  entered countries. Finding which countries are entered is only tested.
+- `not_linked` has just the people who are neither the applicant nor an ancestor.
+- `on_file_elsewhere` has just the needed births that match one that was found on record, each with
+  its lowest five cases. Finding those records, in just the other cases that the caller can read, is
+  only tested.
 
 Where the proofs stop:
-- What a line means is written in src/history.stet, what it rests on in src/screening.stet, and what
-  has to be searched in src/proofs/searches.stet. Those follow NOTES.md's reading of the spec.
-- "Every combination" includes any that are still out of order, where narrowed ranges overlap.
-  That's why a line whose steps can each pass, but not together, is undetermined and not broken.
-- They start from a family that has been loaded and accepted, and end before the report is written
-  as JSON. They don't say that a screening finishes without a panic.
+- They follow NOTES.md's reading of the spec. When a line holds is written in src/history.stet, the
+  documents that it rests on in src/screening.stet, and what to search in src/proofs/searches.stet.
+- They take the client's word for each fact, record and search. A record still counts after its
+  person's name or birth date is changed.
+- They start from a family and rules that have been loaded and accepted, and end before the report is
+  written as JSON. They don't say that a screening finishes, without a panic or running out of memory.
 
 Only tested:
 - The reasons given for a verdict, whether each is certain, the rules that are named, the dates to
@@ -216,8 +223,9 @@ Only tested:
   that only advisers change the rules.
 - That only an account's holder and the admin replace its token, and that a token is good for one
   replacement, even if several requests race.
-- That no request makes the server fail. A search sends generated ones, and test/largest.py sends
-  the largest rule set and case that are allowed, and fills an account with namesakes.
+- That requests don't make the server fail. One test sends generated ones, and test/largest.py sends
+  the largest rule set and case that are allowed, and fills one account with namesakes. An adviser's
+  screening can still run out of memory, with 507, beside half a million namesakes on record.
 
 Checked at run time: a family is checked whole before each save, and a rule set has to cover every
 day once whenever it's entered or loaded.
