@@ -51,3 +51,57 @@ usual family" is Ann (1962-04-12, `us`), her father Leo (1931-06-02, `us`) and h
     800-byte name (560,000 births), an adviser's screening of one person of that name got 507, for
     memory. With 24 it worked, and the client's own always did. I don't count it as a bug, since no
     real caseload is like that, and only advisers add accounts.
+
+## 2027-01-08, a second review, at 27a1f10
+**No bug found.**
+
+### What I tried
+I looked where the first review didn't, again over HTTP to the built program, on Postgres.
+- About 11,000 random puts and deletes of people, records and searches. After each, the case read back
+  as my model had it, and was accepted or refused, and screened, just like the same family opened
+  afresh. `on_file_elsewhere` matched my model, for the client and for an adviser.
+- About 10,000 cuts of the database's connections in mid-request, and an outage. No change was half
+  saved, no report was wrong, no retried case was opened twice, and the server recovered.
+- Upgrading data that the build at beb7797 saved, running beside the one at fcf363c and going back to
+  it, and starting four copies at once on an empty database.
+- Idempotency keys across accounts, paths, bodies and a replaced token. Paging through over 200
+  countries, accounts and cases. Odd paths, the edges of a rule's fields, and tokens in the log.
+- 128 clients editing their own cases at once, the largest cases on stale table statistics, and 24
+  callers who never read their 56 MB reports. With `STET_MEMORY=512M`, one of the largest reports works,
+  but four at once got 503, and most of 32 got 500. Ordinary 200-person reports all worked there.
+
+### For the owner to decide
+I saw each of these. None goes against SPEC.md, README.md or NOTES.md, but each could hurt a user.
+The numbers and "the usual family" carry on from above.
+
+11. **A country with no `birthright` tells even its own natives `broken`.** Enter one rule that passes
+    through both parents, with `birthright: false`. With Ann, Leo and Otto all born there, each line
+    breaks at `no_birthright`, for certain. Can a client have a way to say that Otto was a citizen?
+12. **Parents who aren't entered give a sure `broken`.** A child born in `us` in 2020, to a father born
+    in Arvenia in 1995, is broken and is asked for nothing. Add his father, born there in 1965, and the
+    claim holds. Nothing in the first report says that going further back could help.
+13. **An adviser can outlast their dismissal.** One can add another adviser, even one named `admin`,
+    and keep its token. After the admin replaces their own, that one still reads clients' cases.
+    `GET /accounts` doesn't say who added an account, and none can be removed.
+14. **Correcting a name can erase a loss.** The usual family is ready. Adding Otto's naturalization in
+    `canada` in 1920 breaks it. Then put Otto with a corrected name, from an older copy with no `events`.
+    That gets 204, even with a false `if-match`, and the case is ready again.
+15. **A route can be `ready` though its own search rules it out.** Otto is born in `fr` in 1899, and
+    naturalizes in `arvenia` in `1890/1920`. A search that found no such naturalization in `1899/1931`
+    is accepted, and the route holds. With the event in `1899/1920`, it gets 422 `contradicted`.
+16. **A country that the case points to may not be searched.** Otto renounces `canada` in 1925, so he
+    had its citizenship before Leo's birth. Or he has another son, born there in 1925. Either case gets
+    to `ready` with no search in `canada`.
+17. **A slip in the date of someone who isn't linked can break a claim.** A father born in `us` in
+    `1940/1950`, to a mother born in Arvenia, is undetermined. Add the applicant's sister with `1947`
+    for `1974`, and it's broken for certain. The report shows his narrowed date, but not that she
+    caused it.
+18. **Dates only have to be in order.** With Otto born on 1931-06-01, a day before his son, the route
+    holds, and two days of searches for him are enough.
+19. **Any adviser can delete a country for good,** and its rules aren't kept. Its screenings then get
+    the same 404 as a case that doesn't exist.
+20. **`/healthz` answers 200 while the database can't be reached,** and clients get 503.
+21. **An old case with two separate clashes can't be mended.** I saved one with the build at beb7797.
+    Correcting either date gets 422 for the other, and so does deleting a person or a record.
+22. **A token's replacement can lock its holder out.** If the database's connection is cut as it
+    commits, `POST /token` gets 503, "it may have been done", and the old token may then get 401.
