@@ -37,6 +37,18 @@ test "only an adviser adds accounts" {
   })
 }
 
+test "an adviser adds clients, but only the admin adds an adviser" {
+  with_server(() => {
+    adviser = add_account(each("ida", "admin"), "adviser")
+    expect adviser.post("/accounts", `{"name":"ann","role":"client"}`).status() == 201
+
+    (before, spare) = (admin().get("/accounts").body, `{"name":"spare","role":"adviser"}`)
+    expect adviser.post("/accounts", spare).status() == 403
+    expect admin().get("/accounts").body == before
+    expect admin().post("/accounts", spare).status() == 201
+  })
+}
+
 test "a new token takes the place of the old one" {
   with_server(() => {
     ann = add_account("ann")
