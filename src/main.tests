@@ -1285,6 +1285,7 @@ fn set_up_customer(name: Str) -> Customer {
       ([client], "select * from rule order by country, name"),
       ([client], "select token_hash::text from account where name <> {name} order by id"),
       ([adviser], "select token_hash::text from account where id < {adviser_id} order by id"),
+      ([client, adviser], "select id from account where role = 'adviser' order by id"),
     ],
     refused: [(client, "PUT DELETE /countries/*")],
   }
