@@ -28,6 +28,7 @@
 12. A case is listed in `on_file_elsewhere` only while it has a record of that person's birth.
 13. What's on file elsewhere changes nothing else in my report. A document is needed until my own
     case has its record.
+14. Nobody but the admin can make a new adviser.
 
 ## Other rules
 - A loss is judged by the rule in force on the event's day, so a later law neither restores nor

@@ -52,7 +52,7 @@ that Leo hadn't renounced by her birth, and the one that she has leaves `1956-01
 ## API
 | Route | Who | What |
 |-|-|-|
-| `POST /accounts`, `GET /accounts` | Adviser | Adds a `client` or an `adviser`, and shows its token once; lists them |
+| `POST /accounts`, `GET /accounts` | Adviser | Adds a `client`, and shows its token once; lists the accounts. Only the admin can add an `adviser` |
 | `POST /accounts/:id/token` | Admin | Replaces another account's token |
 | `POST /token` | Signed in, except the admin | Replaces the caller's own token, and shows the new `token` once |
 | `GET /countries`, `GET /countries/:code` | Signed in | Lists the countries; shows one's rules |
@@ -72,6 +72,9 @@ Others can still act as a client: the admin, who can get a new token for their a
 and whoever added the account, until its token is replaced. So call `POST /token` as soon as you're
 given your first one. A token is good for one such call, and any other gets 401. Any other write
 that the old token had already begun may still finish, within about three seconds.
+
+To dismiss an adviser, the admin replaces their token, and that of any other account whose token they
+may hold. Nothing records who added an account, so look through `GET /accounts`.
 
 - **A handle** names a country, a rule, a person, an event, a record or a search, in up to 40 of
   `a-z`, `0-9` and `-`. The person called `applicant` is the one who's screened.
@@ -219,8 +222,8 @@ Only tested:
 - Reading dates, and the other reasons for which a family is refused.
 - Storage, cases saved by earlier versions, retries, changes made at the same time, and that the
   reply is `screen`'s report on the narrowed family.
-- That only a case's owner changes it, that no reply to another client depends on who is in it, and
-  that only advisers change the rules.
+- That only a case's owner changes it, that no reply to another client depends on who is in it, that
+  only advisers change the rules, and that only the admin makes an adviser.
 - That only an account's holder and the admin replace its token, and that a token is good for one
   replacement, even if several requests race.
 - That requests don't make the server fail. One test sends generated ones, and test/largest.py sends

@@ -36,6 +36,14 @@ pub Admin is verbs.Caller<Identity> {
   }
 }
 
+// An adviser who could add another could keep its token, and so outlast their own dismissal.
+pub fn may_add(adviser: Adviser, role: Role) -> Bool {
+  match role {
+    :client => true
+    :adviser => adviser.id.account == admin_id
+  }
+}
+
 data TokenOwner is Row { id: Int, role: Role }
 
 // The admin's token is a setting. Every other is stored, as its hash.

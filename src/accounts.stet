@@ -22,6 +22,8 @@ data NewAccount is Json { name: Name, role: Role }
 
 // Only the token's hash is stored, so this reply is the one time that it's shown.
 fn add_account(adviser: Adviser, edit tx: Tx, new: NewAccount) -> http.Response {
+  if not access.may_add(adviser, new.role) { fail error.forbidden() }
+
   token = auth.new_token()
   id = row.required(tx.execute_one<Int>("""
     insert into {access.accounts(adviser)} (name, role, token_hash)

@@ -30,10 +30,10 @@ fn with_server(scene: fn()) { test_db.run(main, database.Migrations.steps, scene
 
 test "only an adviser adds accounts" {
   with_server(() => {
-    body = `{"name":"eve","role":"adviser"}`
+    body = each(`{"name":"eve","role":"client"}`, `{"name":"eve","role":"adviser"}`)
     expect anonymous().post("/accounts", body).status() == 401
     expect add_account("ann").post("/accounts", body).status() == 403
-    expect add_account("ida", "adviser").post("/accounts", body).status() == 201
+    expect admin().post("/accounts", body).status() == 201
   })
 }
 
@@ -149,7 +149,7 @@ test "a request that's held open with the old token can't take the account back"
 test "a slow body doesn't keep a replaced token alive" {
   with_server(() => {
     ida = add_account("ida", "adviser").with_slow_body(20s)
-    body = `{"name":"eve","role":"adviser"}`
+    body = `{"name":"eve","role":"client"}`
     expect ida.post("/accounts", body).status() == 201
 
     _ = tasks.map_index(2, at => if at == 0 {
