@@ -6,7 +6,7 @@ import tasks
 import server/access_test { Customer }
 import server/db { Schema }
 import server/request_search
-import server/scenarios { TestClient, anonymous, kill, start }
+import server/scenarios { Reply, TestClient, anonymous, kill, start }
 import server/test_db
 import server/two_worlds
 import ./family {
@@ -15,7 +15,7 @@ import ./family {
 import ./law { Country, Rule, Rules }
 import ./lines { Ancestry }
 import ./model
-import ./names { Handle }
+import ./names { Handle, Name }
 import ./samples {
   add_parent, day, generous, link, naturalize, only_applicant, sample_law, search_of, span, veldra,
 }
@@ -1106,6 +1106,60 @@ test "a case that's corrected during a screening isn't listed for a record that 
         expect eva.put("{cousins}/people/opa", otto).status() == 204
       })
     })
+  })
+}
+
+fn ready_family() -> Family {
+  var family = with_births_on_record(anns_family())
+  family.searches["dad"] = search_of("dad", :renunciation, "arvenia", "1931-06-02/1962-04-12")
+  family.searches["oath"] = no_oath("1899/1931-06-02")
+  family.searches["quit"] = search_of("grandpa", :renunciation, "arvenia", "1899/1931-06-02")
+  family
+}
+
+fn arvenian(name: Name, born: Str) -> Text {
+  json.encode(Person { name, born: span(born), born_in: "arvenia" })
+}
+
+fn refusal(reply: Reply) -> Text {
+  if reply.status() != 422 { return "{reply.status()}" }
+  "{reply.text_at("code")} at {reply.text_at("field")}"
+}
+
+test "someone else takes a person's place only once their records and searches are gone" {
+  with_server(() => {
+    ann = add_account("ann")
+    (path, karl) = (open_case(ann, ready_family()), arvenian("Karl", "1901"))
+    papers = ["records/grandpa", "searches/oath", "searches/quit"]
+    for at in each([0, 1, 2], [2, 1, 0]) {
+      before = read_case(ann, path)
+      expect refusal(ann.put("{path}/people/grandpa", karl)) == "different_person at people.grandpa"
+      expect read_case(ann, path) == before
+      expect ann.delete("{path}/{papers[at]}").status() == 204
+    }
+
+    expect ann.put("{path}/people/grandpa", karl).status() == 204
+    report = read_report(ann, path)
+    expect report.documents_needed == [birth_of("grandpa")]
+    expect listed(report.searches_needed) == usual_searches[1..]
+  })
+}
+
+test "an adoption's record isn't handed to a new parent" {
+  with_server(() => {
+    path = open_case(admin(), Family { ..small_family(), searches: Map() })
+    expect refusal(admin().put("{path}/people/mom", arvenian("Eva", "1961")))
+      == "different_person at people.mom"
+  })
+}
+
+test "a correction of the name or of the date leaves a case ready" {
+  with_server(() => {
+    for (name, born) in [("Otto Karl", "1899"), ("Otto", "1901"), ("Karl", "1899-12-31/1901")] {
+      path = open_case(admin(), ready_family())
+      expect admin().put("{path}/people/grandpa", arvenian(name, born)).status() == 204
+      expect read_report(admin(), path).ready
+    }
   })
 }
 
