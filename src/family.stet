@@ -1,5 +1,5 @@
 // What a client says about their family, and whether it could be true.
-part chronology, proofs/chronology
+part chronology, replacement, proofs/chronology
 
 import json { Json }
 import sql { Row }

@@ -83,6 +83,12 @@ pub fn change(edit tx: Tx, rows: OwnFamily, apply: fn(edit Family) fails error.E
   var after = copy before
   apply(edit after)
   check(after)
+  update(edit tx, rows, before, after)
+}
+
+fn update(edit tx: Tx, rows: OwnFamily, before: Family, after: Family) {
+  // No change hands one person's records or searches to their replacement.
+  proved require not after.inherits_from(before.people)
 
   delete(edit tx, rows, before.without(after))
   insert(edit tx, rows, after.without(before))
