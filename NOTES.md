@@ -29,6 +29,7 @@
 13. What's on file elsewhere changes nothing else in my report. A document is needed until my own
     case has its record.
 14. Nobody but the admin can make a new adviser.
+15. No single change hands one person's records or searches to their replacement.
 
 ## Other rules
 - A loss is judged by the rule in force on the event's day, so a later law neither restores nor
@@ -69,6 +70,7 @@
 - A record is the client's word that they hold a document. Nothing is uploaded or verified, and a
   record stays when its date, its place or the person's parents are corrected. A change that removes
   its event or adoption is refused.
+- `different_person` names the person, as in `people.grandpa`. Any other refusal comes first.
 - The five cases that `on_file_elsewhere` gives for a birth are the lowest of those that the caller
   can read. A case counts even if its own dates clash.
 - Routes with the fewest documents plus entries in `searches_needed` come first, and then those from

@@ -60,7 +60,7 @@ that Leo hadn't renounced by her birth, and the one that she has leaves `1956-01
 | `POST /cases` | Signed in | Opens a case, from `people` and any `records` and `searches` |
 | `GET /cases`, `GET /cases/:id` | Owner, adviser | Lists the cases; shows one |
 | `DELETE /cases/:id` | Owner | Removes it |
-| `PUT`, `DELETE /cases/:id/people/:handle` | Owner | Replaces one person, with their parents and events; removes them, with their links, records and searches |
+| `PUT`, `DELETE /cases/:id/people/:handle` | Owner | Adds, corrects or replaces one person, with their parents and events; removes them, with their links, records and searches |
 | `PUT`, `DELETE /cases/:id/records/:handle` | Owner | Replaces or removes one record |
 | `PUT`, `DELETE /cases/:id/searches/:handle` | Owner | Replaces or removes one search |
 | `GET /cases/:id/screenings/:country` | Owner, adviser | The report, from the present facts and rules |
@@ -95,6 +95,10 @@ may hold. Nothing records who added an account, so look through `GET /accounts`.
   be in the case (`unknown_person`). A change is refused as `contradicted` if searches would then
   cover every day given for such an event.
 - **A person** may have `lived_in`, a list of up to five places.
+- **Putting a person** is a replacement if the `name` differs at all, and the old and new birth dates,
+  as given, share no day. That's refused as `different_person` while any record or search names them,
+  even as the parent in an adoption. Anything else is a correction, so changing the name and the date
+  one at a time keeps the records and searches.
 - **A report** has an `outcome` (`holds`, `undetermined` or `broken`), its routes under `promising`,
   `undetermined` and `broken`, and the facts that lack a record, under `documents_needed`.
 - **What a screening passed over** is in two more lists, which every report has, in byte order and
@@ -192,6 +196,10 @@ Proved of searches:
 - The check on searches refuses exactly when one is of an unknown person, passes today or helps to
   cover every day of a matching event. That each save runs this check is only tested.
 
+Proved of changes:
+- No change that's written to a case replaces someone whom a record or a search still names, and the
+  check for that refuses nothing else.
+
 Proved of the report's other lists, each of which is sorted and has no repeats:
 - `places_without_rules` has just those places of the applicant and their ancestors that aren't
   entered countries. Finding which countries are entered is only tested.
@@ -204,7 +212,7 @@ Where the proofs stop:
 - They follow NOTES.md's reading of the spec. When a line holds is written in src/history.stet, the
   documents that it rests on in src/screening.stet, and what to search in src/proofs/searches.stet.
 - They take the client's word for each fact, record and search. A record still counts after its
-  person's name or birth date is changed.
+  person's name or birth date is corrected.
 - They start from a family and rules that have been loaded and accepted, and end before the report is
   written as JSON. They don't say that a screening finishes, without a panic or running out of memory.
 

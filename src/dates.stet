@@ -14,6 +14,12 @@ pub fn Span.exactly(day: Day) -> Span { Span { first: day, last: day } }
 
 pub fn Span.has(self, day: Int) -> Bool { @first <= day <= @last }
 
+pub fn Span.overlaps(self, other: Span) -> Bool {
+  claim result == any day: Int { @has(day) and other.has(day) }
+
+  @first <= other.last and other.first <= @last
+}
+
 pub fn Span.is_exact(self) -> Bool { @first == @last }
 
 // The last day that meets a test which is true up to some day, and false afterward. If none does,

@@ -84,8 +84,5 @@ fn cases_with(person: Person, births: [RecordedBirth]) -> Set<Int> {
 fn RecordedBirth.is_of(self, person: Person) -> Bool {
   claim result == is_same_person(self, person)
 
-  @born.first <= person.born.last
-    and person.born.first <= @born.last
-    and @born_in == person.born_in
-    and @name == person.name
+  @born.overlaps(person.born) and @born_in == person.born_in and @name == person.name
 }

@@ -58,6 +58,8 @@ pub data Fact is Json, Row {
 // A document that the client holds.
 pub data Record is Json, Row { proves: Fact, description: Name }
 
+fn Record.names(self, id: Handle) -> Bool { @proves.person == id or @proves.parent == id }
+
 // A certificate that a search found no record of such an event, on any day that it covers.
 pub data Search is Json, Row {
   person: Handle,
@@ -156,7 +158,7 @@ pub fn Family.remove_person(edit self, id: Handle) {
   @people.retain((other, _) => other != id)
   for _, edit child in @people { child.parents.retain((parent, _) => parent != id) }
 
-  @records.retain((_, record) => record.proves.person != id and record.proves.parent != id)
+  @records.retain((_, record) => not record.names(id))
   @searches.retain((_, search) => search.person != id)
 }
 
@@ -173,6 +175,7 @@ pub table Flaw         | message: Literal {
   unknown_fact         | "this record is of something that isn't in the case"
   unknown_person       | "this search is of someone who isn't in the case"
   contradicted         | "searches cover every day that's given for this event"
+  different_person     | "records or searches name the person whom this one would replace"
   too_many_people      | "a case can't have more than 200 people"
   too_many_records     | "a case can't have more than 1000 records"
   too_many_searches    | "a case can't have more than 300 searches"

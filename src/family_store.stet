@@ -83,6 +83,7 @@ pub fn change(edit tx: Tx, rows: OwnFamily, apply: fn(edit Family) fails error.E
   var after = copy before
   apply(edit after)
   check(after)
+  after.check_replacements(before.people) catch refusal { fail refused(refusal) }
   update(edit tx, rows, before, after)
 }
 

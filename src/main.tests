@@ -1141,7 +1141,10 @@ test "someone else takes a person's place only once their records and searches a
     expect ann.put("{path}/people/grandpa", karl).status() == 204
     report = read_report(ann, path)
     expect report.documents_needed == [birth_of("grandpa")]
-    expect listed(report.searches_needed) == usual_searches[1..]
+    expect listed(report.searches_needed) == [
+      "grandpa naturalization us [1901-01-01/1931-06-02]",
+      "grandpa renunciation arvenia [1901-01-01/1931-06-02]",
+    ]
   })
 }
 
@@ -1160,6 +1163,43 @@ test "a correction of the name or of the date leaves a case ready" {
       expect admin().put("{path}/people/grandpa", arvenian(name, born)).status() == 204
       expect read_report(admin(), path).ready
     }
+  })
+}
+
+test "a name that differs at all is someone else's, if the birth dates only touch" {
+  with_server(() => {
+    path = open_case(admin(), ready_family())
+    for born in ["1898", "1900"] {
+      expect refusal(admin().put("{path}/people/grandpa", arvenian("otto", born)))
+        == "different_person at people.grandpa"
+    }
+
+    // An older refusal comes first.
+    expect refusal(admin().put("{path}/people/grandpa", arvenian("otto", "1932")))
+      == "parent_not_older at people.dad.parents.grandpa"
+  })
+}
+
+test "changing the name and the date one at a time keeps the records and searches" {
+  with_server(() => {
+    path = open_case(admin(), ready_family())
+    for born in ["1899", "1901"] {
+      expect admin().put("{path}/people/grandpa", arvenian("Karl", born)).status() == 204
+    }
+
+    expect read_report(admin(), path).ready
+  })
+}
+
+test "of two corrections at once, the later is compared with the earlier" {
+  with_server(() => {
+    path = open_case(admin(), ready_family())
+    bodies = [arvenian("Karl", "1899"), arvenian("Otto", "1901")]
+    replies = simulate(only: [], () => tasks.map_index(2, at => {
+      refusal(admin().put("{path}/people/grandpa", bodies[at]))
+    }))
+
+    expect replies.sorted() == ["204", "different_person at people.grandpa"]
   })
 }
 
