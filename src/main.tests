@@ -1203,6 +1203,43 @@ test "of two corrections at once, the later is compared with the earlier" {
   })
 }
 
+test "a country that an ancestor renounced is searched for their naturalization" {
+  with_server(() => {
+    var family = ready_family()
+    quit = Event { kind: :renunciation, country: "canada", date: span("1925") }
+    family.people["grandpa"].events["quit"] = quit
+    route = read_report(admin(), open_case(admin(), family)).promising[0]
+    expect route.documents_needed == [] and not route.ready
+    expect listed(route.searches_needed)
+      == ["grandpa naturalization canada [1899-01-01/1931-06-02]"]
+
+    naturalize(edit family, "grandpa", "canada", "1940")
+    expect searches_needed(family) == []
+  })
+}
+
+test "an event's country is searched beside the five places lived in, and isn't saved with them" {
+  with_server(() => {
+    var family = emigrant_family()
+    family.people["grandpa"].born = span("1880")
+    naturalize(edit family, "grandpa", "fr", "1905")
+    naturalize(edit family, "grandpa", "arvenia", "1912")
+    route = read_report(admin(), open_case(admin(), family)).promising[0]
+    expect route.steps[0].event == "oath-arvenia"
+    expect listed(route.searches_needed) == [
+      usual_searches[0],
+      "grandpa naturalization fr [1912-01-02/1931-06-02]",
+      "grandpa naturalization us [1912-01-02/1931-06-02]",
+      "grandpa renunciation arvenia [1912-01-02/1931-06-02]",
+    ]
+
+    family.people["grandpa"].lived_in = ["a", "b", "c", "d", "e"]
+    path = open_case(admin(), family)
+    expect read_report(admin(), path).searches_needed.size == 9
+    expect read_case(admin(), path) == family
+  })
+}
+
 test "a screening follows the adviser's latest rules" {
   with_server(() => {
     ann = add_account("ann")
