@@ -219,8 +219,8 @@ fn is_to_be_searched(event: Event, ancestor: Person, gained: Step, child: Person
     if entered.kind == :naturalization and entered.country == place { return false }
   }
 
-  place != "veldra"
-    and (ancestor.lived_in.has(place) or (place == child.born_in and place != ancestor.born_in))
+  homes = ancestor.lived_in + ancestor.events.values().map(entered => entered.country)
+  place != "veldra" and (homes.has(place) or (place == child.born_in and place != ancestor.born_in))
 }
 
 fn events_on(day: Day) -> List<Event> {

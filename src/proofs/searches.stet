@@ -72,7 +72,9 @@ spec fn may_have_naturalized(
   child: Person,
   screened: Handle,
 ) -> Bool {
-  (ancestor.lived_in.has(place) or (place == child.born_in and place != ancestor.born_in))
+  (ancestor.lived_in.has(place)
+    or (any _, event in ancestor.events { event.country == place })
+    or (place == child.born_in and place != ancestor.born_in))
     and place != screened
     and not any _, event in ancestor.events {
       event.kind == :naturalization
