@@ -40,12 +40,11 @@
 - A line whose steps can each pass, but not together, stays undetermined.
 - A line is judged as if nothing happened but the events that are entered. Searches are asked for to
   show that, for each ancestor on a live route, and a route isn't ready without them.
-- A place in `lived_in` is searched even if it's the ancestor's own birthplace. The list is kept as
-  it's given, and a repeat counts toward its five places but is searched once.
+- A place in `lived_in`, or an event's country, is searched even if it's the ancestor's own birthplace.
+  `lived_in` is kept as it's given, and a repeat counts toward its five places but is searched once.
 - An ancestor's naturalization leaves its country unsearched, even on a day when it was no loss. The
   exception is for the ancestor whose naturalization starts the route: another of theirs doesn't, if
-  its latest day is on or before that one's earliest, after narrowing. Its country is then searched
-  like any other, so only if it's in `lived_in`, or is their child's birthplace and not their own.
+  its latest day is on or before that one's earliest, after narrowing.
 - Searches contradict an event only by covering every day that was given for it, even days that
   narrowing drops. The refusal names the event, whichever change came last.
 - A line starts with a birth or a naturalization in the country. Nobody is presumed to be a citizen

@@ -136,11 +136,11 @@ It has these limits:
 An application has to show that no ancestor had lost the citizenship by their child's birth. So a
 route that isn't broken needs these for each person on it but the applicant:
 - A renunciation search in the screened country.
-- A naturalization search in each place that they `lived_in`, and in their child's birthplace if it
-  isn't their own. That leaves out the screened country, and any where their naturalization is
-  entered. But someone who regained the citizenship could have naturalized abroad again. So if their
-  naturalization starts the route, another of theirs leaves no place out if its latest possible day is
-  on or before that one's earliest.
+- A naturalization search in each place that they `lived_in`, in the country of each of their events,
+  and in their child's birthplace if it isn't their own. That leaves out the screened country, and any
+  where their naturalization is entered. But someone who regained the citizenship could have
+  naturalized abroad again. So if their naturalization starts the route, another of theirs leaves no
+  place out if its latest possible day is on or before that one's earliest.
 
 The days run from the ancestor's birth, or from the day after a naturalization that starts the route,
 through the child's birth. Uncertain dates give the earliest start and the latest end that are still

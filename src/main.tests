@@ -869,11 +869,11 @@ test "someone who regained the citizenship is searched for a second naturalizati
     family.people["grandpa"].events["again"] = again
     expect searches_needed(family) == renunciations
 
-    // An earlier oath doesn't add its country to those that are searched.
+    // An earlier oath's country is searched once, whether or not he's said to have lived there.
     naturalize(edit family, "grandpa", "peru", "1901")
-    expect searches_needed(family) == renunciations
-    family.people["grandpa"].lived_in = ["peru"]
-    expect searches_needed(family)[1] == "grandpa naturalization peru [1912-01-02/1931-06-02]"
+    family.people["grandpa"].lived_in = each([], ["peru"])
+    expect searches_needed(family)
+      == [renunciations[0], "grandpa naturalization peru [1912-01-02/1931-06-02]", renunciations[1]]
   })
 }
 

@@ -119,7 +119,7 @@ fn places_to_search(
     result.has(place) == may_have_naturalized(place, ancestor, naturalized, child, screened)
   }
 
-  var places: List<Handle> = copy ancestor.lived_in
+  var places = ancestor.lived_in + ancestor.events.map((_, event) => event.country)
   if child.born_in != ancestor.born_in { places.push(child.born_in) }
 
   places.filter(

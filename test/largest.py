@@ -92,6 +92,18 @@ def largest_family():
     }
 
 
+def most_searched_family():
+    """On nearly 500 lines, every ancestor is to be searched in 16 or 17 countries."""
+    family = largest_family()
+    family["records"] = {}
+    for at, person in enumerate(family["people"].values()):
+        if at < 9:
+            person["born_in"] = handle(f"place-{at}-")
+        for number, event in enumerate(person["events"].values()):
+            event.update(kind="renunciation", country=handle(f"place-{at}-{number}-"))
+    return family
+
+
 def longest_family():
     """The applicant has 199 generations of descendants, so narrowing takes the most passes."""
     names = ["applicant"] + [handle(f"heir-{at:03}-") for at in range(199)]
@@ -186,6 +198,10 @@ def run():
     call(client, "PUT", f"{case}/searches/extra", 204, search)
     call(client, "DELETE", f"{case}/people/{record['proves']['person']}", 204)
     call(client, "DELETE", case, 204)
+
+    case = f"/cases/{call(client, 'POST', '/cases', 201, most_searched_family())['id']}"
+    routes = call(client, "GET", f"{case}/screenings/{COUNTRY}", 200)["undetermined"]
+    assert max(len(route["searches_needed"]) for route in routes) == 17 * 9 + 16 * 3
 
     case = f"/cases/{call(client, 'POST', '/cases', 201, longest_family())['id']}"
     report = call(client, "GET", f"{case}/screenings/{COUNTRY}", 200)

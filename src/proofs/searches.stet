@@ -73,8 +73,8 @@ spec fn may_have_naturalized(
   screened: Handle,
 ) -> Bool {
   (ancestor.lived_in.has(place)
-    or (any _, event in ancestor.events { event.country == place })
-    or (place == child.born_in and place != ancestor.born_in))
+      or (any _, event in ancestor.events { event.country == place })
+      or (place == child.born_in and place != ancestor.born_in))
     and place != screened
     and not any _, event in ancestor.events {
       event.kind == :naturalization
