@@ -1240,6 +1240,67 @@ test "an event's country is searched beside the five places lived in, and isn't 
   })
 }
 
+// The range of her grandfather's oath begins before his birth.
+fn immigrant_family() -> Family {
+  var family = anns_family()
+  oath = Event { kind: :naturalization, country: "arvenia", date: span("1890/1920") }
+  family.people["grandpa"].born_in = "fr"
+  family.people["grandpa"].events["oath"] = oath
+  family
+}
+
+fn no_arvenian_oath(covers: Str) -> Search {
+  search_of("grandpa", :naturalization, "arvenia", covers)
+}
+
+const contradicted_oath: Str = "contradicted at people.grandpa.events.oath"
+
+test "searches contradict an event by covering the days that narrowing leaves it" {
+  with_server(() => {
+    ann = add_account("ann")
+    path = open_case(ann, immigrant_family())
+    (whole, most) = (no_arvenian_oath("1899/1931"), no_arvenian_oath("1900/1931"))
+    expect refusal(ann.put("{path}/searches/oath", json.encode(whole))) == contradicted_oath
+    expect ann.put("{path}/searches/oath", json.encode(most)).status() == 204
+    expect read_report(ann, path).promising[0].steps[0].date == span("1899/1920")
+
+    younger = Person { ..immigrant_family().people["grandpa"], born: span("1900") }
+    expect refusal(ann.put("{path}/people/grandpa", json.encode(younger))) == contradicted_oath
+  })
+}
+
+// Ann's family as an earlier version saved it, in the admin's case 1.
+const anns_rows: List<Sql> = [
+  "insert into client_case (client_id, opened_at) values (1, now())",
+  """
+    insert into person values (1, 'applicant', 'Ann', '1962-04-12', 'us'),
+      (1, 'dad', 'Leo', '1931-06-02', 'us'), (1, 'grandpa', 'Otto', '1899', 'arvenia')
+    """,
+  "insert into parentage values (1, 'applicant', 'dad', 'father'), (1, 'dad', 'grandpa', 'father')",
+]
+
+test "a saved case whose search contradicts an event gets no report until it's mended" {
+  more: List<Sql> = [
+    "update person set born_in = 'fr' where handle = 'grandpa'",
+    "insert into event values (1, 'grandpa', 'oath', 'naturalization', 'arvenia', '1890/1920')",
+    """
+      insert into search
+      values (1, 'oath', 'grandpa', 'naturalization', 'arvenia', 'No record found', '1899/1931')
+      """,
+  ]
+  test_db.run(main, database.Migrations.steps, inserts: anns_rows + more, () => {
+    var family = immigrant_family()
+    family.searches["oath"] = no_arvenian_oath("1899/1931")
+    expect read_case(admin(), "/cases/1") == family
+    for country in ["arvenia", "kestria"] {
+      expect refusal(admin().get("/cases/1/screenings/{country}")) == contradicted_oath
+    }
+
+    expect admin().delete("/cases/1/searches/oath").status() == 204
+    expect read_report(admin(), "/cases/1").outcome == :holds
+  })
+}
+
 test "a screening follows the adviser's latest rules" {
   with_server(() => {
     ann = add_account("ann")
