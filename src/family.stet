@@ -223,6 +223,12 @@ spec fn is_contradicted(person: Handle, event: Event, searches: Searches) -> Boo
   }
 }
 
+pub spec fn has_contradiction(people: People, searches: Searches) -> Bool {
+  any id, person in people {
+    any _, event in person.events { is_contradicted(id, event, searches) }
+  }
+}
+
 fn is_ruled_out(person: Handle, event: Event, searches: Searches) -> Bool {
   claim result == is_contradicted(person, event, searches)
 

@@ -13,6 +13,13 @@ import ./accounts
 import ./cases
 import ./countries
 import ./database
+import ./family { has_contradiction }
+import ./screening
+
+// No report rests on an event that the client's own searches rule out.
+claim before screening.screen(ancestry, _, searches, _, _) {
+  not has_contradiction(ancestry.people, searches)
+}
 
 fn add_routes(edit router: http.Router<Identity>) {
   accounts.add_routes(edit router)

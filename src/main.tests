@@ -1269,6 +1269,25 @@ test "searches contradict an event by covering the days that narrowing leaves it
   })
 }
 
+test "searches are refused just if they leave some event no possible day" (seed: u32) {
+  with_server(() => {
+    var rng = random.new(seed)
+    today = day("2027-03-01")
+    for _ in 0..20 {
+      bare = model.crowded_family(edit rng, today)
+      if model.possible_families(bare, today).is_empty() { continue }
+
+      family = model.with_rival_searches(edit rng, bare, today)
+      answer = refusal(admin().post("/cases", json.encode(family)))
+      if model.disproved_event(family, today) is some(field) {
+        expect answer == "contradicted at {field}"
+      } else {
+        expect answer == "201"
+      }
+    }
+  })
+}
+
 // Ann's family as an earlier version saved it, in the admin's case 1.
 const anns_rows: List<Sql> = [
   "insert into client_case (client_id, opened_at) values (1, now())",

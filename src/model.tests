@@ -330,6 +330,28 @@ pub fn possible_families(family: Family, today: Day) -> List<Family> {
   settled(family, _ => true).filter(exact => is_in_order(exact, today))
 }
 
+// An event whose day is searched on every combination that's in order. One whose day is searched on
+// all the other combinations too comes first.
+pub fn disproved_event(family: Family, today: Day) -> Text? {
+  always_searched(family, settled(family, _ => true))
+    else always_searched(family, possible_families(family, today))
+}
+
+fn always_searched(family: Family, combinations: [Family]) -> Text? {
+  for person, entered in family.people {
+    for name, event in entered.events {
+      is_searched = combinations.all(exact => {
+        day = exact.people[person].events[name].date.first
+        SearchDay { person, kind: event.kind, country: event.country, day }.is_covered(family)
+      })
+
+      if is_searched { return "people.{person}.events.{name}" }
+    }
+  }
+
+  none
+}
+
 // Each line's verdicts as far as its break, over just the combinations that are in order.
 pub fn possible_verdicts(family: Family, rules: [Rule], today: Day) -> Map<Text, List<Verdict>> {
   trials = possible_families(family, today).map(exact => applicant_claims(exact, rules))
@@ -601,6 +623,26 @@ pub fn crowded_family(edit rng: Rng, today: Day) -> Family {
 
   rng.shuffle(edit people)
   Family { people: Map.of_pairs(people) }
+}
+
+// Each event gets up to two searches for just such an event, around its days.
+pub fn with_rival_searches(edit rng: Rng, take family: Family, today: Day) -> Family {
+  for person, entered in family.people {
+    for name, event in entered.events {
+      for number in 0..rng.below(3) {
+        days = some_days(edit rng, event.date.first, 3)
+        family.searches["{person}-{name}-{number}"] = Search {
+          person,
+          kind: event.kind,
+          country: event.country,
+          description: "No record",
+          covers: Span { first: min(days.first, today), last: min(days.last, today) },
+        }
+      }
+    }
+  }
+
+  family
 }
 
 // Any of these people may be an ancestor, a descendant or neither, and any fact in any place.
