@@ -30,6 +30,8 @@
     case has its record.
 14. Nobody but the admin can make a new adviser.
 15. No single change hands one person's records or searches to their replacement.
+16. I never get a report that rests on an event that my own searches rule out on all of its possible
+    days.
 
 ## Other rules
 - A loss is judged by the rule in force on the event's day, so a later law neither restores nor
@@ -45,8 +47,8 @@
 - An ancestor's naturalization leaves its country unsearched, even on a day when it was no loss. The
   exception is for the ancestor whose naturalization starts the route: another of theirs doesn't, if
   its latest day is on or before that one's earliest, after narrowing.
-- Searches contradict an event only by covering every day that was given for it, even days that
-  narrowing drops. The refusal names the event, whichever change came last.
+- Searches can contradict anyone's event, even one that no route rests on. The refusal names the
+  event, whichever change came last.
 - A line starts with a birth or a naturalization in the country. Nobody is presumed to be a citizen
   without one, so a rule set whose first rule has no `birthright` helps only the naturalized.
 - A branch with neither is reported once, from its furthest known ancestor, as broken.
@@ -77,8 +79,9 @@
 - A family is refused if someone is their own ancestor or has two birth mothers or fathers, or if no
   choice of its dates is in order: each parent born before their child, nothing in a life before its
   birth, and nothing after today. Where several dates clash, the refusal names one link among them.
-- A saved case whose dates clash can be read, but its screenings get that refusal, and so does any
-  change that leaves a clash. If no one change mends it, it has to be opened afresh.
+- A saved case whose dates clash, or that has a contradicted event, can be read. But its screenings get
+  that refusal, and so does any change that leaves such a flaw. If no one change mends it, it has to be
+  opened afresh.
 - Cases are numbered in order across all clients, so a client can tell roughly how many there are.
 - A replaced token starts no new request. One whose body is still on its way may be done if that
   arrives within about three seconds, and otherwise gets 503. But it never gets the account's token.

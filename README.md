@@ -93,7 +93,7 @@ may hold. Nothing records who added an account, so look through `GET /accounts`.
 - **A search** certifies that a `person` had no event of its `kind` in a `country`, on any day that
   it `covers`. It may start before their birth, but can't pass today (`in_future`), and they have to
   be in the case (`unknown_person`). A change is refused as `contradicted` if searches would then
-  cover every day given for such an event.
+  cover every day that the family's other dates, and today's, leave possible for such an event.
 - **A person** may have `lived_in`, a list of up to five places.
 - **Putting a person** is a replacement if the `name` differs at all, and the old and new birth dates,
   as given, share no day. That's refused as `different_person` while any record or search names them,
@@ -194,7 +194,10 @@ Proved of searches:
   some route is.
 - Adding a search never adds a day to a route's gaps, or stops it from being ready.
 - The check on searches refuses exactly when one is of an unknown person, passes today or helps to
-  cover every day of a matching event. That each save runs this check is only tested.
+  cover every day of a matching event. That each save runs this check, on the narrowed days too, is
+  only tested.
+- The server makes no report on a family with an event whose days are all covered by matching searches.
+  That those are just its possible days is only tested.
 
 Proved of changes:
 - No change that's written to a case replaces someone whom a record or a search still names, and the

@@ -92,6 +92,7 @@ fn screen_case(
   http.json(200, request.compute(() => {
     // The database may hold a case from a version that only compared two dates at a time.
     people = narrowed(family.people, today) catch refusal { fail family_store.refused(refusal) }
+    family.check_credible(people) catch refusal { fail family_store.refused(refusal) }
     ancestry = Ancestry(Family { people }) catch _ {
       panic("a family is only saved if it can be screened")
     }

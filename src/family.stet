@@ -174,7 +174,7 @@ pub table Flaw         | message: Literal {
   in_future            | "this date hasn't come yet"
   unknown_fact         | "this record is of something that isn't in the case"
   unknown_person       | "this search is of someone who isn't in the case"
-  contradicted         | "searches cover every day that's given for this event"
+  contradicted         | "searches cover every day on which this could have happened"
   different_person     | "records or searches name the person whom this one would replace"
   too_many_people      | "a case can't have more than 200 people"
   too_many_records     | "a case can't have more than 1000 records"
@@ -186,8 +186,9 @@ pub table Flaw         | message: Literal {
 // The field is the flaw's path in the family's JSON.
 pub data Refusal { flaw: Flaw, field: Text }
 
-// Fails with a Refusal. Uncertain dates are only refused if no choice of their days is in order.
-pub fn Family.check(self, today: Day) {
+// Returns the narrowed people, or fails with a Refusal. Uncertain dates are only refused if no
+// choice of their days is in order.
+pub fn Family.check(self, today: Day) -> People {
   if @people.size > max_people { fail Refusal { flaw: :too_many_people, field: "people" } }
   if @records.size > max_records { fail Refusal { flaw: :too_many_records, field: "records" } }
   if @searches.size > max_searches { fail Refusal { flaw: :too_many_searches, field: "searches" } }
@@ -205,7 +206,7 @@ pub fn Family.check(self, today: Day) {
     }
   }
 
-  _ = possible_births(@people, today)
+  people = narrowed(@people, today)
 
   for id, record in @records {
     if @date_of(record.proves) is none {
@@ -214,6 +215,15 @@ pub fn Family.check(self, today: Day) {
   }
 
   @check_searches(today)
+  people
+}
+
+// Fails with a Refusal. Earlier versions saved families without this check, so a screening makes it
+// too.
+pub fn Family.check_credible(self, narrowed_people: People) {
+  claim fails == has_contradiction(narrowed_people, @searches)
+
+  check_events(narrowed_people, @searches)
 }
 
 spec fn is_contradicted(person: Handle, event: Event, searches: Searches) -> Bool {
@@ -255,9 +265,15 @@ fn Family.check_searches(self, today: Day) {
     if search.covers.last > today { fail Refusal { flaw: :in_future, field: "searches.{id}" } }
   }
 
-  for id, person in @people {
+  check_events(@people, @searches)
+}
+
+fn check_events(people: People, searches: Searches) {
+  claim fails == has_contradiction(people, searches)
+
+  for id, person in people {
     for name, event in person.events {
-      if is_ruled_out(id, event, @searches) {
+      if is_ruled_out(id, event, searches) {
         fail Refusal { flaw: :contradicted, field: "people.{id}.events.{name}" }
       }
     }

@@ -1,7 +1,10 @@
 import ./samples { add_parent, day, link, naturalize, only_applicant, search_of }
 
 fn Family.verdict(self) -> Text {
-  @check(today: day("2027-03-01")) catch refusal { return "{refusal.flaw} at {refusal.field}" }
+  @check_credible(@check(today: day("2027-03-01"))) catch refusal {
+    return "{refusal.flaw} at {refusal.field}"
+  }
+
   "ok"
 }
 
@@ -106,7 +109,7 @@ fn against_oath(date: Str, person: Handle, kind: EventKind, country: Handle) -> 
 test against_oath {
   "1960/1985", "mom", :naturalization, "ca"       => "contradicted at people.mom.events.oath-ca"
   "1985/1986-01-01", "mom", :naturalization, "ca" => "ok"
-  "1959/1985", "mom", :naturalization, "ca"       => "ok"
+  "1959/1985", "mom", :naturalization, "ca"       => "contradicted at people.mom.events.oath-ca"
   "1985", "applicant", :naturalization, "ca"      => "ok"
   "1985", "mom", :renunciation, "ca"              => "ok"
   "1985", "mom", :naturalization, "us"            => "ok"

@@ -97,8 +97,9 @@ fn update(edit tx: Tx, rows: OwnFamily, before: Family, after: Family) {
 
 fn check(family: Family) {
   {
-    family.check(today())
+    people = family.check(today())
     _ = Ancestry(family)
+    family.check_credible(people)
   } catch refusal {
     fail refused(refusal)
   }

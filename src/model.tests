@@ -876,7 +876,7 @@ test "a family is accepted just if some choice of its dates is in order" (seed: 
     if possible_families(family, today: 0).is_empty() {
       expect family.check(today: 0) fails Refusal { .. }
     } else {
-      family.check(today: 0)
+      _ = family.check(today: 0)
     }
   }
 }
