@@ -1320,6 +1320,51 @@ test "a saved case whose search contradicts an event gets no report until it's m
   })
 }
 
+fn with_otto_born(born: Str) -> Family {
+  var family = anns_family()
+  family.people["grandpa"].born = span(born)
+  family
+}
+
+fn answer_to(family: Family) -> Text { refusal(admin().post("/cases", json.encode(family))) }
+
+const young_grandpa: Str = "parent_too_young at people.dad.parents.grandpa"
+
+test "a birth parent has to be 10, on some pair of the days that are given" {
+  with_server(() => {
+    expect answer_to(with_otto_born("1931-06-01")) == young_grandpa
+    expect answer_to(with_otto_born("1921-06-03")) == young_grandpa
+    expect answer_to(with_otto_born("1932")) == "parent_not_older at people.dad.parents.grandpa"
+
+    for (born, shown) in [("1921-06-02", "1921-06-02"), ("1921/1931", "1921/1931-06-01")] {
+      report = read_report(admin(), open_case(admin(), with_otto_born(born)))
+      expect report.promising[0].steps[0].date == span(shown)
+    }
+
+    var adoptive = with_otto_born("1925")
+    link(edit adoptive, "dad", :father, "grandpa", adopted: "1947")
+    expect answer_to(adoptive) == "201"
+
+    // He's only 10 on days that narrowing drops, since Ann was born in 1962.
+    var vague = with_otto_born("1955")
+    vague.people["dad"].born = span("1931/1965")
+    expect outcome_in_arvenia(vague) == "holds"
+  })
+}
+
+test "a saved case whose parent is too young gets no report until it's mended" {
+  more: List<Sql> = ["update person set born = '1931-06-01' where handle = 'grandpa'"]
+  test_db.run(main, database.Migrations.steps, inserts: anns_rows + more, () => {
+    expect read_case(admin(), "/cases/1") == with_otto_born("1931-06-01")
+    expect refusal(admin().get("/cases/1/screenings/arvenia")) == young_grandpa
+    expect refusal(admin().put("/cases/1/people/grandpa", arvenian("Otto", "1925")))
+      == young_grandpa
+
+    expect admin().put("/cases/1/people/grandpa", arvenian("Otto", "1899")).status() == 204
+    expect read_report(admin(), "/cases/1").outcome == :holds
+  })
+}
+
 test "a screening follows the adviser's latest rules" {
   with_server(() => {
     ann = add_account("ann")
