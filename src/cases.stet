@@ -10,7 +10,7 @@ import server/verbs { Verbs }
 import ./access { Identity }
 import ./countries
 import ./elsewhere
-import ./family { Family, Person, Record, Search, narrowed }
+import ./family { Family, Person, Record, Search, has_underage_parent, narrowed }
 import ./family_store
 import ./lines { Ancestry }
 import ./names { Handle }
@@ -90,6 +90,8 @@ fn screen_case(
 
   today = family_store.today()
   http.json(200, request.compute(() => {
+    claim if succeeds { not has_underage_parent(family.people) }
+
     // The database may hold a case from a version that only compared two dates at a time.
     people = narrowed(family.people, today) catch refusal { fail family_store.refused(refusal) }
     family.check_credible(people) catch refusal { fail family_store.refused(refusal) }

@@ -3,7 +3,7 @@ part chronology, replacement, proofs/chronology
 
 import json { Json }
 import sql { Row }
-import ./dates { Day, Span }
+import ./dates { Day, Span, age }
 import ./law { ParentRole }
 import ./names { Handle, Name }
 import ./runs { has_day, uncovered }

@@ -6,7 +6,9 @@ import server/db { Tx }
 import ./access { FamilyRows, OtherFamilies, OwnFamily }
 import ./dates { Day, Span }
 import ./elsewhere { RecordedBirth }
-import ./family { Event, Family, Parentage, Person, Record, Refusal, Residences, Search }
+import ./family {
+  Event, Family, Parentage, Person, Record, Refusal, Residences, Search, has_underage_parent,
+}
 import ./lines { Ancestry }
 import ./names { Handle, Name }
 
@@ -96,6 +98,8 @@ fn update(edit tx: Tx, rows: OwnFamily, before: Family, after: Family) {
 }
 
 fn check(family: Family) {
+  claim if succeeds { not has_underage_parent(family.people) }
+
   {
     people = family.check(today())
     _ = Ancestry(family)

@@ -32,6 +32,25 @@ spec fn Dating.fits_births(self, births: Births) -> Bool {
   every id, born in births { born.has(@day_of(birth_of(id))) }
 }
 
+// Some birth parent is under 10 at their child's birth, on every pair of those two's days.
+pub spec fn has_underage_parent(people: People) -> Bool {
+  any _, child in people {
+    any id, parentage in child.parents {
+      parentage.adopted is none
+        and people.get(id) is some(parent)
+        and is_always_under_ten(parent.born, child.born)
+    }
+  }
+}
+
+spec fn is_always_under_ten(born: Span, days: Span) -> Bool {
+  every birth: Day {
+    every day: Day {
+      if born.has(birth) and days.has(day) { age(birth, day) < 10 }
+    }
+  }
+}
+
 // ## Narrowing
 
 // It's the same person, with the same parents and events, and no date has gained a day.
