@@ -71,17 +71,19 @@
 - A record is the client's word that they hold a document. Nothing is uploaded or verified, and a
   record stays when its date, its place or the person's parents are corrected. A change that removes
   its event or adoption is refused.
-- `different_person` names the person, as in `people.grandpa`. Any other refusal comes first.
+- `different_person` names the person, as in `people.grandpa`.
+- Of several refusals, these come last, in this order: a contradiction of just the days that narrowing
+  leaves, `parent_too_young`, and `different_person`.
 - The five cases that `on_file_elsewhere` gives for a birth are the lowest of those that the caller
-  can read. A case counts even if its own dates clash.
+  can read. A case counts even if its own screenings are refused.
 - Routes with the fewest documents plus entries in `searches_needed` come first, and then those from
   the nearer ancestor. The report's documents follow its routes, so a search can change their order.
 - A family is refused if someone is their own ancestor or has two birth mothers or fathers, or if no
   choice of its dates is in order: each parent born before their child, nothing in a life before its
   birth, and nothing after today. Where several dates clash, the refusal names one link among them.
-- A saved case whose dates clash, or that has a contradicted event, can be read. But its screenings get
-  that refusal, and so does any change that leaves such a flaw. If no one change mends it, it has to be
-  opened afresh.
+- A saved case can be read even if its dates clash, an event is contradicted or a parent is too young.
+  But its screenings get that refusal, and so does any change that leaves one of those flaws. If no one
+  change mends it, it has to be opened afresh.
 - Cases are numbered in order across all clients, so a client can tell roughly how many there are.
 - A replaced token starts no new request. One whose body is still on its way may be done if that
   arrives within about three seconds, and otherwise gets 503. But it never gets the account's token.

@@ -83,8 +83,10 @@ may hold. Nothing records who added an account, so look through `GET /accounts`.
 - **A rule** is in force from `starts_on` until the next one starts, and the first has no start.
   `birthright` says whether a birth in the country is enough. Without `adopted_before_age`, nothing
   passes by adoption, and without `max_generations_abroad`, there's no limit.
-- **A parent** has a `role`, and an `adopted` date if they're adoptive. **An event** is a
-  `naturalization` or a `renunciation`.
+- **A parent** has a `role`, and an `adopted` date if they're adoptive. A birth parent is refused as
+  `parent_too_young` if they're under 10 at their child's birth on every pair of days given for those
+  two. That narrows no date.
+- **An event** is a `naturalization` or a `renunciation`.
 - **An adoption** is judged on the child's birth date, though many real laws use the adoption's. So
   an adopter who renounced between the birth and the adoption still passes the citizenship on, and
   one who was naturalized in between doesn't.
@@ -199,7 +201,9 @@ Proved of searches:
 - The server makes no report on a family with an event whose days are all covered by matching searches.
   That those are just its possible days is only tested.
 
-Proved of changes:
+Proved of refusals:
+- A family with a birth parent who's too young gets no report, and fails the check that's made before
+  a save. That each save makes this check is only tested. No other family fails the test of age.
 - No change that's written to a case replaces someone whom a record or a search still names, and the
   check for that refuses nothing else.
 

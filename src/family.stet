@@ -20,6 +20,7 @@ pub type Searches = Map<Handle, Search>
 const max_people = 200
 const max_records = 1000
 const max_searches = 300
+const min_parent_age = 10
 
 pub data Person is Json {
   name: Name,
@@ -170,6 +171,7 @@ pub table Flaw         | message: Literal {
   second_birth_parent  | "a person has only one mother and one father by birth"
   own_ancestor         | "nobody can be their own ancestor"
   parent_not_older     | "a parent must be born before their child"
+  parent_too_young     | "a birth parent must be at least 10 at their child's birth"
   before_birth         | "this can't have happened before the person was born"
   in_future            | "this date hasn't come yet"
   unknown_fact         | "this record is of something that isn't in the case"
@@ -221,9 +223,28 @@ pub fn Family.check(self, today: Day) -> People {
 // Fails with a Refusal. Earlier versions saved families without this check, so a screening makes it
 // too.
 pub fn Family.check_credible(self, narrowed_people: People) {
-  claim fails == has_contradiction(narrowed_people, @searches)
+  claim fails == (has_contradiction(narrowed_people, @searches) or has_underage_parent(@people))
 
   check_events(narrowed_people, @searches)
+  check_parent_ages(@people)  // This goes by the dates as they were given.
+}
+
+fn check_parent_ages(people: People) {
+  claim fails == has_underage_parent(people)
+
+  for id, child in people {
+    for parent, parentage in child.parents {
+      if parentage.adopted is none and is_too_young(people[parent].born, child.born) {
+        fail Refusal { flaw: :parent_too_young, field: "people.{id}.parents.{parent}" }
+      }
+    }
+  }
+}
+
+fn is_too_young(parent_born: Span, child_born: Span) -> Bool {
+  claim result == is_always_under_ten(parent_born, child_born)
+
+  age(parent_born.first, child_born.last) < min_parent_age
 }
 
 spec fn is_contradicted(person: Handle, event: Event, searches: Searches) -> Bool {

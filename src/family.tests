@@ -18,6 +18,12 @@ test with_mother {
   "1990", "1960", ""                 => "ok"
   "1950/1990", "1960/1999", ""       => "ok"
   "1990-05-01", "1990-05-01", ""     => "parent_not_older at people.applicant.parents.mom"
+  "1990", "1981", ""                 => "parent_too_young at people.applicant.parents.mom"
+  "1990", "1980-12-31/1989", ""      => "ok"
+  "1990", "1989", "2005"             => "ok"
+  "1990-02-28", "1980-02-29", ""     => "parent_too_young at people.applicant.parents.mom"
+  "1990-03-01", "1980-02-29", ""     => "ok"
+  "2027/9999", "2026", ""            => "ok"
   "2027", "1990", ""                 => "ok"
   "2027-03-02", "1990", ""           => "in_future at people.applicant.born"
   "1990-05-01", "1960", "1990-05-01" => "ok"

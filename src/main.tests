@@ -508,7 +508,7 @@ test "each step and each line is judged on just the days that it could have been
     expect admin().put("/countries/veldra", rule_set(rules)).status() == 204
 
     for _ in 0..5 {
-      family = model.crowded_family(edit rng, today)
+      family = model.all_adopted(model.crowded_family(edit rng, today), today)
       if model.possible_families(family, today).is_empty() {
         expect ann.post("/cases", json.encode(family)).status() == 422
         continue
@@ -1024,6 +1024,7 @@ test "birth dates are matched as they were given, and names whatever is in them"
     var family = anns_family(), other = cousins_family()
     family.people["grandpa"].born = span("1899/1950")
     other.people["opa"].born = span("1933/1999")
+    other.people["papa"].born = span("1945")
     names: List<Text> = ["Otto", "NULL", ` {"Ötto\", '%'} `]
     for at, name in names {
       family.people["grandpa"].name = name
@@ -1274,7 +1275,7 @@ test "searches are refused just if they leave some event no possible day" (seed:
     var rng = random.new(seed)
     today = day("2027-03-01")
     for _ in 0..20 {
-      bare = model.crowded_family(edit rng, today)
+      bare = model.all_adopted(model.crowded_family(edit rng, today), today)
       if model.possible_families(bare, today).is_empty() { continue }
 
       family = model.with_rival_searches(edit rng, bare, today)
@@ -1362,6 +1363,29 @@ test "a saved case whose parent is too young gets no report until it's mended" {
 
     expect admin().put("/cases/1/people/grandpa", arvenian("Otto", "1899")).status() == 204
     expect read_report(admin(), "/cases/1").outcome == :holds
+  })
+}
+
+test "a young parent, or a contradiction of just the narrowed days, hides no other flaw" {
+  with_server(() => {
+    var family = immigrant_family()
+    family.people["sister"] = Person { ..family.people[applicant], born: span("1935") }
+    expect answer_to(family) == "parent_too_young at people.sister.parents.dad"
+
+    family.searches["oath"] = no_arvenian_oath("1899/1931")
+    expect answer_to(family) == contradicted_oath
+
+    var child: Handle = "grandpa"
+    for at in 1..=11 {
+      add_parent(edit family, child, :father, "elder-{at}", "{1899 - 20 * at}")
+      child = "elder-{at}"
+    }
+
+    expect answer_to(family) == "too_many_generations at people.elder-11"
+
+    naturalize(edit family, "sister", "ca", "1960")
+    family.searches["sister"] = search_of("sister", :naturalization, "ca", "1960")
+    expect answer_to(family) == "contradicted at people.sister.events.oath-ca"
   })
 }
 

@@ -625,6 +625,18 @@ pub fn crowded_family(edit rng: Rng, today: Day) -> Family {
   Family { people: Map.of_pairs(people) }
 }
 
+// Only an adoptive parent can be just days older than their child. An adoption today bounds no
+// other date.
+pub fn all_adopted(take family: Family, today: Day) -> Family {
+  for _, edit person in family.people {
+    for _, edit parentage in person.parents {
+      if parentage.adopted is none { parentage.adopted = Span { first: today, last: today } }
+    }
+  }
+
+  family
+}
+
 // Each event gets up to two searches for just such an event, around its days.
 pub fn with_rival_searches(edit rng: Rng, take family: Family, today: Day) -> Family {
   for person, entered in family.people {
@@ -651,7 +663,7 @@ pub fn scattered_family(edit rng: Rng, places: [Handle]) -> Family {
   rng.shuffle(edit ids)
   var family = Family { people: Map() }
   for at, id in ids {
-    born = some_days(edit rng, -10 * at, 1)
+    born = some_days(edit rng, -4000 * at, 1)
     var person = Person { name: id, born, born_in: places[rng.below(places.size)] }
     person.lived_in = List.filled_by(rng.below(3), _ => places[rng.below(places.size)])
     for parent in ids[at + 1..] {
@@ -869,7 +881,7 @@ test "each search for a gap only removes days, until every route that holds is r
   expect report.promising.all(route => route.ready)
 }
 
-test "a family is accepted just if some choice of its dates is in order" (seed: u32) {
+test "a family's dates clash just if no choice of them is in order" (seed: u32) {
   var rng = random.new(seed)
   for _ in 0..10 {
     family = crowded_family(edit rng, today: 0)
@@ -879,6 +891,18 @@ test "a family is accepted just if some choice of its dates is in order" (seed: 
       _ = family.check(today: 0)
     }
   }
+}
+
+// The server refuses these families' birth parents as too young, so this screens them directly.
+test "a narrowed family is judged on just the days that it could have been" (seed: u32) {
+  var rng = random.new(seed)
+  country = random_country(edit rng, from: -12)
+  family = crowded_family(edit rng, today: 0)
+  if possible_families(family, today: 0).is_empty() { return }
+
+  report = screened(Family { people: narrowed(family.people, today: 0) }, country)
+  expect reported_verdicts(report) == possible_verdicts(family, country.rules, today: 0)
+  expect reported_outcomes(report) == possible_outcomes(family, country.rules, today: 0)
 }
 
 // The model can't try ranges this wide, so it takes the earliest or the latest day of every one.
