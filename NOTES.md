@@ -1,10 +1,11 @@
 # Notes
 
 ## Open questions about the spec
-- Should a client be told that another client's case has a birth on record? The ticket says "another
-  case", but that would let any client test a name, a birthplace and a date against everyone's
-  families, which rule 6 forbids. So a client's `on_file_elsewhere` draws on just their own cases, and
-  an adviser's on all. Telling the client would take the relative's consent, which nothing records.
+- Should a naturalization leave its country unsearched if it comes after a renunciation there? Someone
+  who renounced `canada` in 1925 and naturalized there in 1940 must have got it once before. For now
+  no search is asked for, as the ticket's case says.
+- Should a change be accepted if it mends just one of a saved case's flaws? For now it isn't, so a case
+  with two unrelated parents who are too young has to be opened afresh.
 
 ## What must always hold
 1. Each step is judged by the rule in force on the child's birth date, and by the parent's status on
@@ -32,6 +33,7 @@
 15. No single change hands one person's records or searches to their replacement.
 16. I never get a report that rests on an event that my own searches rule out on all of its possible
     days.
+17. A client is never told of another client's birth record.
 
 ## Other rules
 - A loss is judged by the rule in force on the event's day, so a later law neither restores nor

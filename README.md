@@ -129,7 +129,7 @@ given, share a day. Their handles needn't match, and the other needn't be linked
 The list changes nothing else in the report: a document is needed until your own case has its record.
 It has these limits:
 - It draws on the cases that the caller can read. So a client is told only of their own other cases,
-  and has to ask an adviser, who is told of everyone's.
+  and never of another client's. An adviser is told of everyone's.
 - A name that's spelled differently isn't found, even `otto` for `Otto`.
 - A namesake may be found, so check the certificate before you count on it.
 - Other kinds of document, and searches, aren't looked for.
@@ -232,8 +232,9 @@ Only tested:
 - That removing the people who aren't linked leaves the rest of a report as it was, where their
   dates narrow nobody else's.
 - That `lived_in` changes no outcome, step or document, and that searches change no step's reasons.
-- That a case is listed as having a birth on file only while it has that record, that the dates
-  compared are those that were given, and that the list changes nothing else in the report.
+- That a case is listed as having a birth on file only while it has that record, and never to another
+  client. Also that the dates compared are those that were given, and that the list changes nothing
+  else in the report.
 - Reading dates, and the other reasons for which a family is refused.
 - Storage, cases saved by earlier versions, retries, changes made at the same time, and that the
   reply is `screen`'s report on the narrowed family.
