@@ -286,6 +286,7 @@ fn Family.check_searches(self, today: Day) {
     if search.covers.last > today { fail Refusal { flaw: :in_future, field: "searches.{id}" } }
   }
 
+  // `check_credible` would find these too, but this refusal has to come ahead of others.
   check_events(@people, @searches)
 }
 

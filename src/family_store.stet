@@ -103,7 +103,7 @@ fn check(family: Family) {
   {
     people = family.check(today())
     _ = Ancestry(family)
-    family.check_credible(people)
+    family.check_credible(people)  // It comes last, so that it hides no other refusal.
   } catch refusal {
     fail refused(refusal)
   }

@@ -325,7 +325,7 @@ test "a case is built and corrected one person, record or search at a time" {
     expect ann.put("{path}/searches/kept", json.encode(wanted.searches["kept"])).status() == 204
     expect read_case(ann, path) == wanted
 
-    // Replacing a person keeps their children, their records and their searches.
+    // Correcting a person keeps their children, their records and their searches.
     var corrected = copy wanted
     corrected.people["mom"].born = span("1959-09-09")
     naturalize(edit corrected, "mom", "us", "1986")
