@@ -19,7 +19,7 @@ import ./names { Handle, Name }
 import ./samples {
   add_parent, day, generous, link, naturalize, only_applicant, sample_law, search_of, span, veldra,
 }
-import ./screening { Report }
+import ./screening { Outcome, Report }
 import ./searches { NeededSearch }
 import ./serving { add_account, admin, open_case, server_keys, with_token }
 
@@ -276,9 +276,8 @@ test "a family that can't be true is refused, with the field at fault" {
     ann = add_account("ann")
     var family = small_family()
     naturalize(edit family, "mom", "ca", "1950")
-    reply = ann.post("/cases", json.encode(family))
-    expect reply.status() == 422 and reply.text_at("code") == "before_birth"
-    expect reply.text_at("field") == "people.mom.events.oath-ca"
+    expect refusal(ann.post("/cases", json.encode(family)))
+      == "before_birth at people.mom.events.oath-ca"
 
     expect ann.post("/cases", json.encode(small_family()).replace("mom", "Mom")).status() == 400
     expect ann.get("/cases").int_at("items.size") == 0
@@ -291,7 +290,7 @@ test "a grandfather can't be born after his grandchild, however vague the birth 
     add_parent(edit family, applicant, :father, "dad", "1900/1990")
     add_parent(edit family, "dad", :father, "grandpa", "1980", "arvenia")
     reply = add_account("ann").post("/cases", json.encode(family))
-    expect reply.status() == 422 and reply.text_at("code") == "parent_not_older"
+    expect refusal(reply) == "parent_not_older at people.dad.parents.grandpa"
   })
 }
 
@@ -360,8 +359,8 @@ test "a change that's refused leaves the case as it was" {
     ann = add_account("ann")
     path = open_case(ann, small_family())
     orphan = json.encode(only_applicant("1990").people[applicant])
-    expect ann.put("{path}/people/applicant", orphan).text_at("field") == "records.decree"
-    expect ann.delete("{path}/people/applicant").text_at("code") == "no_applicant"
+    expect refusal(ann.put("{path}/people/applicant", orphan)) == "unknown_fact at records.decree"
+    expect refusal(ann.delete("{path}/people/applicant")) == "no_applicant at people"
     expect admin().put("{path}/people/aunt", orphan).status() == 404
     expect read_case(ann, path) == small_family()
   })
@@ -374,13 +373,16 @@ test "a search that can't be true, or is one too many, is refused" {
     for n in 1..300 { family.searches["copy-{n}"] = family.searches["kept"] }
 
     (path, body) = (open_case(ann, family), json.encode(family.searches["kept"]))
-    refusals = [
+    replies = [
       ann.put("{path}/searches/kept", body.replace("mom", "nobody")),
       ann.put("{path}/searches/kept", body.replace("1950/1979", "1899/9999")),
       ann.put("{path}/searches/extra", body),
     ]
-    expect refusals.map(reply => "{reply.status()} {reply.text_at("code")}")
-      == ["422 unknown_person", "422 in_future", "422 too_many_searches"]
+    expect replies.map(reply => refusal(reply)) == [
+      "unknown_person at searches.kept",
+      "in_future at searches.kept",
+      "too_many_searches at searches",
+    ]
     expect ann.put("{path}/searches/kept", body.replace("renunciation", "birth")).status() == 400
     expect read_case(ann, path) == family
   })
@@ -407,43 +409,37 @@ test "two changes at once can't make a cycle between them" {
   })
 }
 
-fn emigrant_family() -> Family {
+// Ann and her father Leo were born in the US, and his father Otto in Arvenia.
+fn usual_family() -> Family {
   var family = only_applicant("1962-04-12")
   add_parent(edit family, applicant, :father, "dad", "1931-06-02")
   add_parent(edit family, "dad", :father, "grandpa", "1899", "arvenia")
-  family
-}
-
-// Her grandfather naturalized in the year of her father's birth.
-fn arvenian_family() -> Family {
-  var family = emigrant_family()
-  naturalize(edit family, "grandpa", "us", "1931")
+  family.people["dad"].name = "Leo"
+  family.people["grandpa"].name = "Otto"
   family
 }
 
 test "confirming a date and adding records turns a doubt into a documented route" {
   with_server(() => {
     ann = add_account("ann")
-    var family = arvenian_family()
+    var family = with_us_oath("1931")
     path = open_case(ann, family)
-    doubt = ann.get("{path}/screenings/arvenia")
-    expect doubt.text_at("outcome") == "undetermined"
-    expect doubt.text_at("undetermined.0.steps.1.dates_to_confirm.0.event") == "oath-us"
+    doubt = read_report(ann, path)
+    expect doubt.outcome == :undetermined
+    expect doubt.undetermined[0].steps[1].dates_to_confirm[0].event == "oath-us"
 
     naturalize(edit family, "grandpa", "us", "1931-11")
     expect ann.put("{path}/people/grandpa", json.encode(family.people["grandpa"])).status() == 204
-    report = ann.get("{path}/screenings/arvenia")
-    expect report.text_at("outcome") == "holds" and report.int_at("documents_needed.size") == 4
+    report = read_report(ann, path)
+    expect report.outcome == :holds and report.documents_needed.size == 4
 
-    for at in 0..4 {
-      proves = json.decode<Fact>(report.json_at("documents_needed.{at}"))
+    for at, proves in report.documents_needed {
       record = json.encode(Record { proves, description: "A certified copy" })
       expect ann.put("{path}/records/copy-{at}", record).status() == 204
     }
 
-    documented = admin().get("{path}/screenings/arvenia")
-    expect documented.text_at("outcome") == "holds"
-    expect documented.int_at("documents_needed.size") == 0
+    documented = read_report(admin(), path)
+    expect documented.outcome == :holds and documented.documents_needed == []
   })
 }
 
@@ -459,9 +455,9 @@ test "a birth date isn't to be confirmed if none of its days changes the answer"
   })
 }
 
-fn outcome_in_arvenia(family: Family) -> Text {
+fn outcome_in_arvenia(family: Family) -> Outcome {
   ann = add_account("ann")
-  ann.get("{open_case(ann, family)}/screenings/arvenia").text_at("outcome")
+  read_report(ann, open_case(ann, family)).outcome
 }
 
 test "days that can't be the true ones don't leave a line undetermined" {
@@ -470,18 +466,18 @@ test "days that can't be the true ones don't leave a line undetermined" {
     var sworn = only_applicant("1995-03-01", "ca")
     add_parent(edit sworn, applicant, :mother, "mom", "1960", "arvenia")
     naturalize(edit sworn, applicant, "us", "1990/1999")
-    expect outcome_in_arvenia(sworn) == "holds"
+    expect outcome_in_arvenia(sworn) == :holds
 
     // A birth there was enough until 1992, and her father was born before she was.
     var native = only_applicant("1990-03-01")
     add_parent(edit native, applicant, :father, "dad", "1900/1999", "arvenia")
-    expect outcome_in_arvenia(native) == "holds"
+    expect outcome_in_arvenia(native) == :holds
 
     // Mothers have passed it on since 1948, before her grandmother was born.
     var maternal = only_applicant("2000")
     add_parent(edit maternal, applicant, :mother, "mom", "1900/1999")
     add_parent(edit maternal, "mom", :mother, "grandma", "1950", "arvenia")
-    expect outcome_in_arvenia(maternal) == "holds"
+    expect outcome_in_arvenia(maternal) == :holds
   })
 }
 
@@ -492,11 +488,11 @@ test "a line whose steps can each pass, but not together, stays undetermined" {
     add_parent(edit family, applicant, :father, "dad", "1920/1950")
     add_parent(edit family, "dad", :mother, "grandma", "1899", "arvenia")
     naturalize(edit family, "dad", "us", "1948-01-01")
-    expect outcome_in_arvenia(family) == "undetermined"
+    expect outcome_in_arvenia(family) == :undetermined
 
     family.people["dad"].events = Map()
     family.people["dad"].born = span("1949-05-01")
-    expect outcome_in_arvenia(family) == "holds"
+    expect outcome_in_arvenia(family) == :holds
   })
 }
 
@@ -514,7 +510,7 @@ test "each step and each line is judged on just the days that it could have been
         continue
       }
 
-      report = json.decode<Report>(ann.get("{open_case(ann, family)}/screenings/veldra").body)
+      report = read_report(ann, open_case(ann, family), "veldra")
       expect model.reported_verdicts(report) == model.possible_verdicts(family, rules, today)
       expect model.reported_outcomes(report) == model.possible_outcomes(family, rules, today)
     }
@@ -522,24 +518,21 @@ test "each step and each line is judged on just the days that it could have been
 }
 
 test "a saved case whose dates clash gets no report until it's corrected" {
-  inserts: List<Sql> = [
-    "insert into client_case (client_id, opened_at) values (1, now())",
-    """
-      insert into person values (1, 'applicant', 'Ann', '1950', 'us'),
-        (1, 'dad', 'Leo', '1900/1990', 'us'), (1, 'grandpa', 'Otto', '1980', 'arvenia')
-      """,
-    "insert into parentage values (1, 'applicant', 'dad', 'father'), (1, 'dad', 'grandpa', 'father')",
+  changes: List<Sql> = [
+    "update person set born = '1950' where handle = 'applicant'",
+    "update person set born = '1900/1990' where handle = 'dad'",
+    "update person set born = '1980' where handle = 'grandpa'",
   ]
-  test_db.run(main, database.Migrations.steps, inserts: inserts, () => {
+  with_saved_case(changes, () => {
     reply = admin().get("/cases/1/screenings/arvenia")
-    expect reply.status() == 422 and reply.text_at("field") == "people.dad.parents.grandpa"
+    expect refusal(reply) == "parent_not_older at people.dad.parents.grandpa"
 
     otto = `{"name":"Otto","born":"1880","born_in":"arvenia"}`
     expect admin().put("/cases/1/people/grandpa", otto).status() == 204
 
     // The report has the days that are possible, and the case keeps those that were given.
-    report = admin().get("/cases/1/screenings/arvenia")
-    expect report.text_at("promising.0.steps.1.date") == "1900-01-01/1950-12-30"
+    report = read_report(admin(), "/cases/1")
+    expect report.promising[0].steps[1].date == span("1900-01-01/1950-12-30")
     expect admin().get("/cases/1").text_at("people.dad.born") == "1900/1990"
   })
 }
@@ -572,9 +565,8 @@ test "a misspelt country of renunciation is listed, though the line holds" {
     var family = with_father_born_in("arvenia")
     quit = Event { kind: :renunciation, country: "arvenai", date: span("1955") }
     family.people["dad"].events["quit"] = quit
-    report = ann.get("{open_case(ann, family)}/screenings/arvenia")
-    expect report.text_at("outcome") == "holds"
-    expect report.json_at("places_without_rules") == `["arvenai","us"]`
+    report = read_report(ann, open_case(ann, family))
+    expect report.outcome == :holds and report.places_without_rules == ["arvenai", "us"]
   })
 }
 
@@ -663,30 +655,29 @@ fn with_births_on_record(take family: Family) -> Family {
   family
 }
 
-fn usual_family() -> Family { with_births_on_record(emigrant_family()) }
-
-fn with_oath(date: Str) -> Family {
+// Otto naturalized in the US. Leo was born on 1931-06-02, so "1931" leaves the line undetermined.
+fn with_us_oath(date: Str) -> Family {
   var family = usual_family()
   naturalize(edit family, "grandpa", "us", date)
   family
 }
 
-fn no_oath(covers: Str) -> Search { search_of("grandpa", :naturalization, "us", covers) }
+fn no_us_oath(covers: Str) -> Search { search_of("grandpa", :naturalization, "us", covers) }
 
 test "whichever change makes searches contradict an event is refused" {
   with_server(() => {
     ann = add_account("ann")
-    path = open_case(ann, with_oath("1940"))
-    expect ann.put("{path}/searches/early", json.encode(no_oath("1899/1940-06"))).status() == 204
+    path = open_case(ann, with_births_on_record(with_us_oath("1940")))
+    expect ann.put("{path}/searches/early", json.encode(no_us_oath("1899/1940-06"))).status() == 204
 
     before = read_case(ann, path)
-    moved = Family { ..before, people: with_oath("1935").people }
+    moved = Family { ..before, people: with_us_oath("1935").people }
     for reply in [
-      ann.put("{path}/searches/late", json.encode(no_oath("1940-07/1950"))),
+      ann.put("{path}/searches/late", json.encode(no_us_oath("1940-07/1950"))),
       ann.put("{path}/people/grandpa", json.encode(moved.people["grandpa"])),
       ann.post("/cases", json.encode(moved)),
     ] {
-      expect reply.status() == 422 and reply.text_at("code") == "contradicted"
+      expect refusal(reply) == "contradicted at people.grandpa.events.oath-us"
     }
 
     expect read_case(ann, path) == before
@@ -696,8 +687,8 @@ test "whichever change makes searches contradict an event is refused" {
 test "two searches at once can't contradict an event between them" {
   with_server(() => {
     ann = add_account("ann")
-    path = open_case(ann, with_oath("1940"))
-    halves = [no_oath("1899/1940-06"), no_oath("1940-07/1950")]
+    path = open_case(ann, with_births_on_record(with_us_oath("1940")))
+    halves = [no_us_oath("1899/1940-06"), no_us_oath("1940-07/1950")]
     statuses = simulate(only: [], () => tasks.map_index(2, at => {
       ann.put("{path}/searches/half-{at}", json.encode(halves[at])).status()
     }))
@@ -731,13 +722,10 @@ fn expect_usual_report(report: Report) {
 test "a line that holds needs searches, until they cover each ancestor's days" {
   with_server(() => {
     ann = add_account("ann")
-    var family = usual_family()
-    path = open_case(ann, family)
+    path = open_case(ann, with_births_on_record(usual_family()))
     expect_usual_report(read_report(ann, path))
 
-    family.searches["dad"] = search_of("dad", :renunciation, "arvenia", "1931-06-02/1962-04-12")
-    family.searches["oath"] = no_oath("1899/1931-06-02")
-    family.searches["quit"] = search_of("grandpa", :renunciation, "arvenia", "1899/1931-06-02")
+    family = ready_family()
     for id, search in family.searches {
       expect ann.put("{path}/searches/{id}", json.encode(search)).status() == 204
     }
@@ -759,9 +747,9 @@ test "a line that holds needs searches, until they cover each ancestor's days" {
 test "a search leaves gaps around its days, and only counts in a country to be searched" {
   with_server(() => {
     ann = add_account("ann")
-    var family = usual_family()
-    family.searches["early"] = no_oath("1906/1920")
-    family.searches["late"] = no_oath("1921/1931-06-01")
+    var family = with_births_on_record(usual_family())
+    family.searches["early"] = no_us_oath("1906/1920")
+    family.searches["late"] = no_us_oath("1921/1931-06-01")
     path = open_case(ann, family)
     (before, in_us) = (read_report(ann, path), "grandpa naturalization us [1899/1905, 1931-06-02]")
     expect listed(before.searches_needed) == [usual_searches[0], in_us, usual_searches[2]]
@@ -807,17 +795,18 @@ test "only the days on which the law makes an act a loss are searched" {
 test "a naturalization that's entered needs its record and no search, and a broken line neither" {
   with_server(() => {
     (ann, renunciations) = (add_account("ann"), [usual_searches[0], usual_searches[2]])
-    late = read_report(ann, open_case(ann, with_oath("1940")))
+    late = read_report(ann, open_case(ann, with_births_on_record(with_us_oath("1940"))))
     expect late.documents_needed == [event_of("grandpa", "oath-us", :naturalization)]
     expect listed(late.searches_needed) == renunciations
 
-    var family = with_oath("1931")
-    family.searches["oath"] = no_oath("1899/1931-06-02")
+    var family = with_births_on_record(with_us_oath("1931"))
+    family.searches["oath"] = no_us_oath("1899/1931-06-02")
     close = read_report(ann, open_case(ann, family))
     expect close.outcome == :undetermined
     expect listed(close.undetermined[0].searches_needed) == renunciations
 
-    early = ann.get("{open_case(ann, with_oath("1920"))}/screenings/arvenia")
+    early =
+      ann.get("{open_case(ann, with_births_on_record(with_us_oath("1920")))}/screenings/arvenia")
     for part in ["", "broken.0."] {
       expect early.text_at("{part}outcome") == "broken" and early.json_at("{part}ready") == "false"
       expect early.json_at("{part}searches_needed") == "[]"
@@ -844,10 +833,9 @@ test "searches start the day after the naturalization that starts a line, and en
   })
 }
 
-// Her grandfather naturalized in the US, and in Arvenia.
+// Otto was born in 1880, and naturalized both in the US and in Arvenia.
 fn with_both_oaths(in_us: Str, in_arvenia: Str) -> Family {
-  var family = emigrant_family()
-  family.people["grandpa"].born = span("1880")
+  var family = with_otto_born("1880")
   naturalize(edit family, "grandpa", "us", in_us)
   naturalize(edit family, "grandpa", "arvenia", in_arvenia)
   family
@@ -940,34 +928,22 @@ test "the route with fewer searches left comes first" {
 }
 
 test "a case that was saved before there were searches has none, and is asked for them" {
-  inserts: List<Sql> = [
-    "insert into client_case (client_id, opened_at) values (1, now())",
-    """
-      insert into person values (1, 'applicant', 'Ann', '1962-04-12', 'us'),
-        (1, 'dad', 'Someone', '1931-06-02', 'us'), (1, 'grandpa', 'Someone', '1899', 'arvenia')
-      """,
-    "insert into parentage values (1, 'applicant', 'dad', 'father'), (1, 'dad', 'grandpa', 'father')",
+  changes: List<Sql> = [
     "insert into record select 1, handle, 'birth', handle, null, null, 'Birth certificate' from person",
   ]
-  test_db.run(main, database.Migrations.steps[..6], inserts: inserts, () => {
-    expect read_case(admin(), "/cases/1") == usual_family()
+  with_saved_case(changes, migrations: database.Migrations.steps[..6], () => {
+    expect read_case(admin(), "/cases/1") == with_births_on_record(usual_family())
     expect admin().get("/cases/1").json_at("searches") == `{}`
     expect_usual_report(read_report(admin(), "/cases/1"))
-    expect read_report(admin(), open_case(admin(), emigrant_family())).on_file_elsewhere.size == 3
+    expect read_report(admin(), open_case(admin(), usual_family())).on_file_elsewhere.size == 3
   })
-}
-
-fn anns_family() -> Family {
-  var family = emigrant_family()
-  family.people["dad"].name = "Leo"
-  family.people["grandpa"].name = "Otto"
-  family
 }
 
 fn birth_record(person: Handle) -> Record {
   Record { proves: birth_of(person), description: "Birth certificate" }
 }
 
+// Ann's cousin Eva has Otto's birth on record, under another handle.
 fn cousins_family() -> Family {
   var family = only_applicant("1965")
   add_parent(edit family, applicant, :father, "papa", "1934")
@@ -988,7 +964,7 @@ fn grandpa_in(cases: [Int]) -> Text { `[{"person":"grandpa","cases":` + json.enc
 test "a birth that's on record in another case is listed, and is still needed" {
   with_server(() => {
     ann = add_account("ann")
-    path = open_case(ann, anns_family())
+    path = open_case(ann, usual_family())
     before = read_report(ann, path)
     expect on_file(ann, path) == "[]" and before.documents_needed.size == 3
 
@@ -1001,7 +977,7 @@ test "a birth that's on record in another case is listed, and is still needed" {
 test "it takes a birth record of the same name, birthplace and day, but no link to an applicant" {
   with_server(() => {
     ann = add_account("ann")
-    path = open_case(ann, anns_family())
+    path = open_case(ann, usual_family())
     var others = List.filled(7, cousins_family())
     others[0].people["opa"].born = span("1899-12-31/1902")
     others[1].people["papa"].parents = Map()
@@ -1021,7 +997,7 @@ test "it takes a birth record of the same name, birthplace and day, but no link 
 test "birth dates are matched as they were given, and names whatever is in them" {
   with_server(() => {
     // Narrowing leaves his birth no later than 1931.
-    var family = anns_family(), other = cousins_family()
+    var family = usual_family(), other = cousins_family()
     family.people["grandpa"].born = span("1899/1950")
     other.people["opa"].born = span("1933/1999")
     other.people["papa"].born = span("1945")
@@ -1038,7 +1014,7 @@ test "birth dates are matched as they were given, and names whatever is in them"
 test "a birth is listed only while it's on record there, and needed here" {
   with_server(() => {
     ann = add_account("ann")
-    var family = anns_family()
+    var family = usual_family()
     (path, cousins) = (open_case(ann, family), open_case(ann, cousins_family()))
     expect on_file(ann, path) == grandpa_in([2])
 
@@ -1058,7 +1034,7 @@ test "a birth is listed only while it's on record there, and needed here" {
 test "each birth lists the lowest five of the cases that the caller can read" {
   with_server(() => {
     (ann, bob) = (add_account("ann"), add_account("bob"))
-    var family = anns_family()
+    var family = usual_family()
     path = open_case(ann, family)
     family.records["leo"] = birth_record("dad")
     for id in ["otto", "copy"] { family.records[id] = birth_record("grandpa") }
@@ -1068,14 +1044,14 @@ test "each birth lists the lowest five of the cases that the caller can read" {
       == `[{"person":"dad","cases":[2,3,4,5,6]},{"person":"grandpa","cases":[2,3,4,5,6]}]`
 
     _ = open_case(bob, cousins_family())
-    expect on_file(bob, open_case(bob, anns_family())) == grandpa_in([9])
+    expect on_file(bob, open_case(bob, usual_family())) == grandpa_in([9])
   })
 }
 
 test "an adviser is told what another client has on file, and a client isn't" {
   with_server(() => {
     (ann, eva) = (add_account("ann"), add_account("eva"))
-    (path, _) = (open_case(ann, anns_family()), open_case(eva, cousins_family()))
+    (path, _) = (open_case(ann, usual_family()), open_case(eva, cousins_family()))
     expect on_file(add_account("ida", "adviser"), path) == grandpa_in([2])
     expect on_file(ann, path) == "[]"
   })
@@ -1084,7 +1060,7 @@ test "an adviser is told what another client has on file, and a client isn't" {
 test "a namesake's record in the same case isn't on file elsewhere" {
   with_server(() => {
     ann = add_account("ann")
-    var family = anns_family()
+    var family = usual_family()
     family.people["twin"] = family.people["grandpa"]
     family.records["twin"] = birth_record("twin")
     path = open_case(ann, family)
@@ -1098,7 +1074,7 @@ test "a case that's corrected during a screening isn't listed for a record that 
     var family = cousins_family()
     otto = json.encode(family.people["opa"])
     family.people["opa"].name = "Udo"
-    (path, cousins) = (open_case(ann, anns_family()), open_case(eva, family))
+    (path, cousins) = (open_case(ann, usual_family()), open_case(eva, family))
     simulate(only: [], () => {
       _ = tasks.map_index(2, at => if at == 0 {
         expect on_file(admin(), path) == "[]"
@@ -1110,10 +1086,11 @@ test "a case that's corrected during a screening isn't listed for a record that 
   })
 }
 
+// The usual family, with every record and search that Arvenia calls for.
 fn ready_family() -> Family {
-  var family = with_births_on_record(anns_family())
+  var family = with_births_on_record(usual_family())
   family.searches["dad"] = search_of("dad", :renunciation, "arvenia", "1931-06-02/1962-04-12")
-  family.searches["oath"] = no_oath("1899/1931-06-02")
+  family.searches["oath"] = no_us_oath("1899/1931-06-02")
   family.searches["quit"] = search_of("grandpa", :renunciation, "arvenia", "1899/1931-06-02")
   family
 }
@@ -1122,6 +1099,7 @@ fn arvenian(name: Name, born: Str) -> Text {
   json.encode(Person { name, born: span(born), born_in: "arvenia" })
 }
 
+// The code and the field of a 422, or else just the status.
 fn refusal(reply: Reply) -> Text {
   if reply.status() != 422 { return "{reply.status()}" }
   "{reply.text_at("code")} at {reply.text_at("field")}"
@@ -1221,8 +1199,7 @@ test "a country that an ancestor renounced is searched for their naturalization"
 
 test "an event's country is searched beside the five places lived in, and isn't saved with them" {
   with_server(() => {
-    var family = emigrant_family()
-    family.people["grandpa"].born = span("1880")
+    var family = with_otto_born("1880")
     naturalize(edit family, "grandpa", "fr", "1905")
     naturalize(edit family, "grandpa", "arvenia", "1912")
     route = read_report(admin(), open_case(admin(), family)).promising[0]
@@ -1241,9 +1218,9 @@ test "an event's country is searched beside the five places lived in, and isn't 
   })
 }
 
-// The range of her grandfather's oath begins before his birth.
-fn immigrant_family() -> Family {
-  var family = anns_family()
+// Otto was born in France, and naturalized in Arvenia. That oath's range begins before his birth.
+fn with_otto_born_abroad() -> Family {
+  var family = usual_family()
   oath = Event { kind: :naturalization, country: "arvenia", date: span("1890/1920") }
   family.people["grandpa"].born_in = "fr"
   family.people["grandpa"].events["oath"] = oath
@@ -1259,13 +1236,13 @@ const contradicted_oath: Str = "contradicted at people.grandpa.events.oath"
 test "searches contradict an event by covering the days that narrowing leaves it" {
   with_server(() => {
     ann = add_account("ann")
-    path = open_case(ann, immigrant_family())
+    path = open_case(ann, with_otto_born_abroad())
     (whole, most) = (no_arvenian_oath("1899/1931"), no_arvenian_oath("1900/1931"))
     expect refusal(ann.put("{path}/searches/oath", json.encode(whole))) == contradicted_oath
     expect ann.put("{path}/searches/oath", json.encode(most)).status() == 204
     expect read_report(ann, path).promising[0].steps[0].date == span("1899/1920")
 
-    younger = Person { ..immigrant_family().people["grandpa"], born: span("1900") }
+    younger = Person { ..with_otto_born_abroad().people["grandpa"], born: span("1900") }
     expect refusal(ann.put("{path}/people/grandpa", json.encode(younger))) == contradicted_oath
   })
 }
@@ -1289,18 +1266,22 @@ test "searches are refused just if they leave some event no possible day" (seed:
   })
 }
 
-// Ann's family as an earlier version saved it, in the admin's case 1.
-const anns_rows: List<Sql> = [
-  "insert into client_case (client_id, opened_at) values (1, now())",
-  """
-    insert into person values (1, 'applicant', 'Ann', '1962-04-12', 'us'),
-      (1, 'dad', 'Leo', '1931-06-02', 'us'), (1, 'grandpa', 'Otto', '1899', 'arvenia')
-    """,
-  "insert into parentage values (1, 'applicant', 'dad', 'father'), (1, 'dad', 'grandpa', 'father')",
-]
+// The admin's case 1 has the usual family, and then these changes. They're made in SQL, so that it
+// can be a case that only an earlier version would have saved.
+fn with_saved_case(changes: [Sql], migrations: [db.Step] = database.Migrations.steps, scene: fn()) {
+  usual_rows: List<Sql> = [
+    "insert into client_case (client_id, opened_at) values (1, now())",
+    """
+      insert into person values (1, 'applicant', 'Ann', '1962-04-12', 'us'),
+        (1, 'dad', 'Leo', '1931-06-02', 'us'), (1, 'grandpa', 'Otto', '1899', 'arvenia')
+      """,
+    "insert into parentage values (1, 'applicant', 'dad', 'father'), (1, 'dad', 'grandpa', 'father')",
+  ]
+  test_db.run(main, migrations, inserts: usual_rows + changes, scene)
+}
 
 test "a saved case whose search contradicts an event gets no report until it's mended" {
-  more: List<Sql> = [
+  changes: List<Sql> = [
     "update person set born_in = 'fr' where handle = 'grandpa'",
     "insert into event values (1, 'grandpa', 'oath', 'naturalization', 'arvenia', '1890/1920')",
     """
@@ -1308,8 +1289,8 @@ test "a saved case whose search contradicts an event gets no report until it's m
       values (1, 'oath', 'grandpa', 'naturalization', 'arvenia', 'No record found', '1899/1931')
       """,
   ]
-  test_db.run(main, database.Migrations.steps, inserts: anns_rows + more, () => {
-    var family = immigrant_family()
+  with_saved_case(changes, () => {
+    var family = with_otto_born_abroad()
     family.searches["oath"] = no_arvenian_oath("1899/1931")
     expect read_case(admin(), "/cases/1") == family
     for country in ["arvenia", "kestria"] {
@@ -1322,7 +1303,7 @@ test "a saved case whose search contradicts an event gets no report until it's m
 }
 
 fn with_otto_born(born: Str) -> Family {
-  var family = anns_family()
+  var family = usual_family()
   family.people["grandpa"].born = span(born)
   family
 }
@@ -1349,13 +1330,13 @@ test "a birth parent has to be 10, on some pair of the days that are given" {
     // He's only 10 on days that narrowing drops, since Ann was born in 1962.
     var vague = with_otto_born("1955")
     vague.people["dad"].born = span("1931/1965")
-    expect outcome_in_arvenia(vague) == "holds"
+    expect outcome_in_arvenia(vague) == :holds
   })
 }
 
 test "a saved case whose parent is too young gets no report until it's mended" {
-  more: List<Sql> = ["update person set born = '1931-06-01' where handle = 'grandpa'"]
-  test_db.run(main, database.Migrations.steps, inserts: anns_rows + more, () => {
+  changes: List<Sql> = ["update person set born = '1931-06-01' where handle = 'grandpa'"]
+  with_saved_case(changes, () => {
     expect read_case(admin(), "/cases/1") == with_otto_born("1931-06-01")
     expect refusal(admin().get("/cases/1/screenings/arvenia")) == young_grandpa
     expect refusal(admin().put("/cases/1/people/grandpa", arvenian("Otto", "1925")))
@@ -1368,7 +1349,7 @@ test "a saved case whose parent is too young gets no report until it's mended" {
 
 test "a young parent, or a contradiction of just the narrowed days, hides no other flaw" {
   with_server(() => {
-    var family = immigrant_family()
+    var family = with_otto_born_abroad()
     family.people["sister"] = Person { ..family.people[applicant], born: span("1935") }
     expect answer_to(family) == "parent_too_young at people.sister.parents.dad"
 
@@ -1392,14 +1373,14 @@ test "a young parent, or a contradiction of just the narrowed days, hides no oth
 test "a screening follows the adviser's latest rules" {
   with_server(() => {
     ann = add_account("ann")
-    path = "{open_case(ann, arvenian_family())}/screenings"
-    expect ann.get("{path}/veldra").status() == 404
-    expect ann.get("{path}/kestria").text_at("broken.0.breaks_at.obstacles.0.reason")
+    path = open_case(ann, with_us_oath("1931"))
+    expect ann.get("{path}/screenings/veldra").status() == 404
+    expect read_report(ann, path, "kestria").broken[0].breaks_at?.obstacles[0].reason
       == "no_tie_to_country"
 
     rules: List<Rule> = [Rule { ..generous("near"), max_generations_abroad: 1 }]
     expect admin().put("/countries/arvenia", rule_set(rules)).status() == 204
-    expect ann.get("{path}/arvenia").json_at("broken.0.breaks_at")
+    expect ann.get("{path}/screenings/arvenia").json_at("broken.0.breaks_at")
       == `{"kind":"descent","person":"applicant","parent":"dad","date":"1962-04-12","rules":["near"],`
         + `"verdict":"breaks","obstacles":[{"reason":"generation_limit","is_certain":true}],`
         + `"dates_to_confirm":[]}`
@@ -1482,7 +1463,7 @@ test "no reply to another client depends on who is in a family" {
       owner: ann,
       outsiders: [bob, anonymous()],
       () => ann.post("/cases", json.encode(with_births_on_record(small_family()))),
-      () => ann.post("/cases", json.encode(arvenian_family())),
+      () => ann.post("/cases", json.encode(with_us_oath("1931"))),
     )
 
     // Each of these would be taken by one of her families, and refused by the other.
