@@ -2,8 +2,11 @@
 // and clock. That clock starts on 2027-03-01.
 import json
 import keys { FakeKeys }
-import server/scenarios { TestClient, as_user }
+import server/scenarios { Reply, TestClient, as_user }
 import ./family { Family }
+import ./law { Rule }
+import ./screening { Outcome, Report }
+import ./searches { NeededSearch }
 
 const admin_token: Str = "the admin's token for tests"
 
@@ -26,4 +29,31 @@ pub fn add_account(name: Str, role: Str = "client") -> TestClient {
 // Returns the new case's path.
 pub fn open_case(client: TestClient, family: Family) -> Text {
   "/cases/{client.post("/cases", json.encode(family)).int_at("id")}"
+}
+
+pub fn rule_set(rules: [Rule]) -> Text {
+  json.object().text("name", "Veldra").put("rules", rules).finish()
+}
+
+pub fn read_case(client: TestClient, path: Str) -> Family {
+  json.decode<Family>(client.get(path).body)
+}
+
+pub fn read_report(client: TestClient, path: Str, country: Str = "arvenia") -> Report {
+  json.decode<Report>(client.get("{path}/screenings/{country}").body)
+}
+
+pub fn outcome_in_arvenia(family: Family) -> Outcome {
+  ann = add_account("ann")
+  read_report(ann, open_case(ann, family)).outcome
+}
+
+pub fn listed(needed: [NeededSearch]) -> List<Text> {
+  needed.map(entry => "{entry.person} {entry.kind} {entry.country} {entry.gaps}")
+}
+
+// The code and the field of a 422, or else just the status.
+pub fn refusal(reply: Reply) -> Text {
+  if reply.status() != 422 { return "{reply.status()}" }
+  "{reply.text_at("code")} at {reply.text_at("field")}"
 }
