@@ -48,6 +48,10 @@ pub fn outcome_in_arvenia(family: Family) -> Outcome {
   read_report(ann, open_case(ann, family)).outcome
 }
 
+pub fn on_file(user: TestClient, path: Str) -> Text {
+  user.get("{path}/screenings/arvenia").json_at("on_file_elsewhere")
+}
+
 pub fn listed(needed: [NeededSearch]) -> List<Text> {
   needed.map(entry => "{entry.person} {entry.kind} {entry.country} {entry.gaps}")
 }

@@ -42,6 +42,17 @@ test "a new token takes the place of the old one" {
   })
 }
 
+test "a token is replaced again, even if the request repeats an idempotency key" {
+  with_server(() => {
+    _ = add_account("ann")
+    repeating = admin().with_header("idempotency-key", "replace-ann")
+    replies = List.filled_by(2, _ => repeating.post("/accounts/2/token", ""))
+    expect replies.map(reply => reply.status()) == [201, 201]
+    expect replies.map(reply => with_token("ann", reply.text_at("token")).get("/cases").status())
+      == [401, 200]
+  })
+}
+
 test "only the admin replaces a token by its account's number" {
   with_server(() => {
     ann = add_account("ann")

@@ -3,10 +3,11 @@ import json
 import keys
 import server/scenarios { kill, start }
 import server/test_db
+import ../family { Event, Record, event_of }
 import ../main { with_server }
 import ../samples { naturalize, only_applicant, search_of, span }
-import ../serving { add_account, admin, open_case, read_case, server_keys }
-import ./families { small_family }
+import ../serving { add_account, admin, open_case, read_case, read_report, refusal, server_keys }
+import ./families { ready_family, small_family }
 
 with scenarios
 with Keys, KeyChecks = server_keys()
@@ -111,6 +112,28 @@ test "a case is built and corrected one person, record or search at a time" {
     expect ann.delete("{path}/searches/kept").status() == 204
     expect ann.delete("{path}/searches/kept").status() == 404
     expect read_case(ann, path).searches.is_empty()
+  })
+}
+
+test "putting a person drops an event that's left out, unless a record proves it" {
+  with_server(() => {
+    ann = add_account("ann")
+    var otto = copy ready_family().people["grandpa"]
+    path = open_case(ann, ready_family())
+    otto.events["oath"] = Event { kind: :naturalization, country: "canada", date: span("1940") }
+    oath = event_of("grandpa", "oath", :naturalization)
+    expect ann.put("{path}/people/grandpa", json.encode(otto)).status() == 204
+    expect read_report(ann, path).documents_needed == [oath]
+
+    without_oath = `{"name":"Otto","born":"1899","born_in":"arvenia"}`
+    expect ann.put("{path}/people/grandpa", without_oath).status() == 204
+    expect read_case(ann, path) == ready_family() and read_report(ann, path).ready
+
+    paper = Record { proves: oath, description: "Certificate of naturalization" }
+    expect ann.put("{path}/people/grandpa", json.encode(otto)).status() == 204
+    expect ann.put("{path}/records/paper", json.encode(paper)).status() == 204
+    expect refusal(ann.put("{path}/people/grandpa", without_oath))
+      == "unknown_fact at records.paper"
   })
 }
 

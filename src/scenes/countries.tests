@@ -5,7 +5,8 @@ import server/scenarios
 import ../law { Country }
 import ../main { with_server }
 import ../samples { generous, sample_law, veldra }
-import ../serving { add_account, admin, rule_set, server_keys }
+import ../serving { add_account, admin, open_case, read_case, read_report, rule_set, server_keys }
+import ./families { usual_family }
 
 with scenarios
 with Keys, KeyChecks = server_keys()
@@ -42,5 +43,22 @@ test "rules that leave some days uncovered are refused" {
   with_server(() => {
     reply = admin().put("/countries/veldra", rule_set([generous("late", "1948-01-01")]))
     expect reply.status() == 400 and reply.text_at("field") == "rules"
+  })
+}
+
+test "deleting a country leaves its cases alone, and entering it again brings back their reports" {
+  with_server(() => {
+    (ann, ida) = (add_account("ann"), add_account("ida", "adviser"))
+    path = open_case(ann, usual_family())
+    report = ann.get("{path}/screenings/arvenia").body
+    rules = json.decode<Country>(ida.get("/countries/arvenia").body).rules
+
+    expect ida.delete("/countries/arvenia").status() == 204
+    expect read_case(ann, path) == usual_family()
+    expect ann.get("{path}/screenings/arvenia").status() == 404
+    expect read_report(ann, path, "kestria").places_without_rules == ["arvenia", "us"]
+
+    expect ida.put("/countries/arvenia", rule_set(rules)).status() == 204
+    expect ann.get("{path}/screenings/arvenia").body == report
   })
 }

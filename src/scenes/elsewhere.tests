@@ -2,12 +2,12 @@
 import json
 import keys
 import tasks
-import server/scenarios { TestClient }
+import server/scenarios
 import ../family { Family, applicant, event_of }
 import ../main { with_server }
 import ../samples { add_parent, naturalize, only_applicant, span }
 import ../screening { Report }
-import ../serving { add_account, admin, open_case, read_report, server_keys }
+import ../serving { add_account, admin, on_file, open_case, read_report, server_keys }
 import ./families { birth_record, usual_family }
 
 with scenarios
@@ -23,10 +23,6 @@ fn cousins_family() -> Family {
   family.people["opa"].name = "Otto"
   family.records["opa"] = birth_record("opa")
   family
-}
-
-fn on_file(user: TestClient, path: Str) -> Text {
-  user.get("{path}/screenings/arvenia").json_at("on_file_elsewhere")
 }
 
 fn grandpa_in(cases: [Int]) -> Text { `[{"person":"grandpa","cases":` + json.encode(cases) + "}]" }

@@ -12,12 +12,12 @@ import ../model
 import ../names { Handle, Name }
 import ../samples { add_parent, day, link, naturalize, only_applicant, search_of, span }
 import ../serving {
-  add_account, admin, listed, open_case, outcome_in_arvenia, read_case, read_report, refusal,
-  server_keys,
+  add_account, admin, listed, on_file, open_case, outcome_in_arvenia, read_case, read_report,
+  refusal, server_keys,
 }
 import ./families {
-  no_us_oath, ready_family, small_family, usual_family, with_births_on_record, with_otto_born,
-  with_us_oath,
+  birth_record, no_us_oath, ready_family, small_family, usual_family, with_births_on_record,
+  with_otto_born, with_us_oath,
 }
 
 with scenarios
@@ -202,6 +202,34 @@ test "searches contradict an event by covering the days that narrowing leaves it
   })
 }
 
+test "a search that a report asks for may be contradicted, until a date is confirmed" {
+  with_server(() => {
+    var family = with_otto_born("1880")
+    family.people["grandpa"].events = Map.of_pairs([
+      ("quit", Event { kind: :renunciation, country: "arvenia", date: span("1920") }),
+      ("oath", Event { kind: :naturalization, country: "arvenia", date: span("1915/1925") }),
+    ])
+    path = open_case(admin(), family)
+    doubt = read_report(admin(), path)
+    expect doubt.outcome == :undetermined
+    expect listed(doubt.searches_needed).has("grandpa renunciation arvenia [1915-01-02/1931-06-02]")
+
+    wide = search_of("grandpa", :renunciation, "arvenia", "1915-01-02/1931-06-02")
+    expect refusal(admin().put("{path}/searches/quit", json.encode(wide)))
+      == "contradicted at people.grandpa.events.quit"
+
+    family.people["grandpa"].events["oath"].date = span("1922")
+    expect admin().put("{path}/people/grandpa", json.encode(family.people["grandpa"])).status()
+      == 204
+    sure = read_report(admin(), path)
+    expect sure.outcome == :holds
+    expect listed(sure.searches_needed).has("grandpa renunciation arvenia [1922-01-02/1931-06-02]")
+
+    narrow = Search { ..wide, covers: span("1922-01-02/1931-06-02") }
+    expect admin().put("{path}/searches/quit", json.encode(narrow)).status() == 204
+  })
+}
+
 test "searches are refused just if they leave some event no possible day" (seed: u32) {
   with_server(() => {
     var rng = random.new(seed)
@@ -363,6 +391,24 @@ test "of two corrections at once, the later is compared with the earlier" {
 
 // ## Several flaws at once
 
+test "dates are refused ahead of records, then searches, and then a parent's age" {
+  with_server(() => {
+    var family = with_otto_born("1932")
+    family.records["paper"] = birth_record("nobody")
+    family.searches["paper"] = search_of("nobody", :renunciation, "arvenia", "1950")
+    expect answer_to(family) == "parent_not_older at people.dad.parents.grandpa"
+
+    family.people["grandpa"].born = span("1925")
+    expect answer_to(family) == "unknown_fact at records.paper"
+
+    family.records = Map()
+    expect answer_to(family) == "unknown_person at searches.paper"
+
+    family.searches = Map()
+    expect answer_to(family) == young_grandpa
+  })
+}
+
 test "a young parent, or a contradiction of just the narrowed days, hides no other flaw" {
   with_server(() => {
     var family = with_otto_born_abroad()
@@ -383,5 +429,36 @@ test "a young parent, or a contradiction of just the narrowed days, hides no oth
     naturalize(edit family, "sister", "ca", "1960")
     family.searches["sister"] = search_of("sister", :naturalization, "ca", "1960")
     expect answer_to(family) == "contradicted at people.sister.events.oath-ca"
+  })
+}
+
+test "a replacement who's too young is refused for his age" {
+  with_server(() => {
+    var family = usual_family()
+    family.records["grandpa"] = birth_record("grandpa")
+    path = open_case(admin(), family)
+    expect refusal(admin().put("{path}/people/grandpa", arvenian("Karl", "1925"))) == young_grandpa
+  })
+}
+
+test "a saved case that no one change mends is opened afresh, and is on file until it's deleted" {
+  changes: List<Sql> = [
+    "update person set born = '1925' where handle = 'grandpa'",
+    "insert into person values (1, 'mom', 'Ida', '1955', 'us')",
+    "insert into parentage values (1, 'applicant', 'mom', 'mother')",
+    "insert into record values (1, 'dad', 'birth', 'dad', null, null, 'Birth certificate')",
+  ]
+  with_saved_case(changes, () => {
+    young_mom = "parent_too_young at people.applicant.parents.mom"
+    expect refusal(admin().get("/cases/1/screenings/arvenia")) == young_mom
+
+    mom = Person { ..read_case(admin(), "/cases/1").people["mom"], born: span("1935") }
+    expect refusal(admin().put("/cases/1/people/mom", json.encode(mom))) == young_grandpa
+    expect refusal(admin().put("/cases/1/people/grandpa", arvenian("Otto", "1899"))) == young_mom
+
+    afresh = open_case(admin(), usual_family())
+    expect on_file(admin(), afresh) == `[{"person":"dad","cases":[1]}]`
+    expect admin().delete("/cases/1").status() == 204
+    expect on_file(admin(), afresh) == "[]"
   })
 }

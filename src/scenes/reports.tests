@@ -22,6 +22,30 @@ import ./families { small_family, with_us_oath }
 with scenarios
 with Keys, KeyChecks = server_keys()
 
+test "an earlier ancestor can start a route that holds, where a birth there wasn't enough" {
+  with_server(() => {
+    ann = add_account("ann")
+    var family = only_applicant("2020")
+    add_parent(edit family, applicant, :father, "dad", "1995", "arvenia")
+    path = open_case(ann, family)
+    before = read_report(ann, path)
+    step = before.broken[0].breaks_at else panic("a broken route has its break")
+    expect step.kind == :birth and step.person == "dad"
+    expect step.obstacles.map(obstacle => obstacle.reason) == ["no_birthright"]
+    expect before.outcome == :broken
+    expect before.documents_needed == [] and before.searches_needed == []
+
+    add_parent(edit family, "dad", :father, "grandpa", "1965", "arvenia")
+    for id in ["grandpa", "dad"] {
+      expect ann.put("{path}/people/{id}", json.encode(family.people[id])).status() == 204
+    }
+
+    after = read_report(ann, path)
+    expect after.promising.map(route => route.line[0]) == ["grandpa"]
+    expect after.outcome == :holds and after.broken == before.broken
+  })
+}
+
 // ## Uncertain dates
 
 test "confirming a date and adding records turns a doubt into a documented route" {
