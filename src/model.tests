@@ -352,17 +352,24 @@ fn always_searched(family: Family, combinations: [Family]) -> Text? {
   none
 }
 
-// Each line's verdicts as far as its break, over just the combinations that are in order.
-pub fn possible_verdicts(family: Family, rules: [Rule], today: Day) -> Map<Text, List<Verdict>> {
+// A line's outcome, and its steps' verdicts as far as its break.
+pub data Judgment { outcome: Outcome, verdicts: List<Verdict> }
+
+// Judges each line on just the combinations that are in order.
+pub fn possible_judgments(family: Family, rules: [Rule], today: Day) -> Map<Text, Judgment> {
   trials = possible_families(family, today).map(exact => applicant_claims(exact, rules))
-  var found = Map<Text, List<Verdict>>()
+  var found = Map<Text, Judgment>()
   for which, sample in trials[0] {
+    tried = trials.map(claims => claims[which])
     var verdicts = List.filled_by(sample.steps.size, at => {
-      merged_step(trials.map(claims => claims[which].steps[at]), family).verdict
+      merged_step(tried.map(held => held.steps[at]), family).verdict
     })
 
     if verdicts.find(:breaks) is some(at) { verdicts.truncate(at + 1) }
-    found[name_of_line(sample.line, sample.steps)] = verdicts
+    found[name_of_line(sample.line, sample.steps)] = Judgment {
+      outcome: merged_outcome(tried),
+      verdicts,
+    }
   }
 
   found
@@ -370,23 +377,17 @@ pub fn possible_verdicts(family: Family, rules: [Rule], today: Day) -> Map<Text,
 
 // A line is undetermined if dates that are in order can change its outcome, and otherwise only if
 // its steps can each pass but not together.
-pub fn possible_outcomes(family: Family, rules: [Rule], today: Day) -> Map<Text, Outcome> {
-  trials = possible_families(family, today).map(exact => applicant_claims(exact, rules))
-  var found = Map<Text, Outcome>()
-  for which, sample in trials[0] {
-    passes = trials.map(claims => claims[which].steps.map(step => step.verdict == :passes))
-    holding = passes.count(trial => not trial.has(false))
-    can_pass = List.filled_by(sample.steps.size, at => passes.any(trial => trial[at]))
-    found[name_of_line(sample.line, sample.steps)] = if holding == trials.size {
-      :holds
-    } else if holding == 0 and can_pass.has(false) {
-      :broken
-    } else {
-      :undetermined
-    }
+fn merged_outcome(tried: [Claim]) -> Outcome {
+  passes = tried.map(held => held.steps.map(step => step.verdict == :passes))
+  holding = passes.count(trial => not trial.has(false))
+  can_pass = List.filled_by(passes[0].size, at => passes.any(trial => trial[at]))
+  if holding == tried.size {
+    :holds
+  } else if holding == 0 and can_pass.has(false) {
+    :broken
+  } else {
+    :undetermined
   }
-
-  found
 }
 
 // One combination of dates.
@@ -700,27 +701,26 @@ fn name_of_line(line: [Handle], steps: [Step]) -> Text {
   "{steps.first()?.event else "birth"} {line.join(" ")}"
 }
 
-pub fn reported_verdicts(report: Report) -> Map<Text, List<Verdict>> {
-  Map.of(report.promising + report.undetermined + report.broken, route => {
-    var verdicts = route.steps.map(step => step.verdict)
-    if route.breaks_at is some(step) { verdicts.push(step.verdict) }
-    (name_of(route), verdicts)
-  })
+fn all_routes(report: Report) -> List<Route> {
+  report.promising + report.undetermined + report.broken
 }
 
-pub fn reported_outcomes(report: Report) -> Map<Text, Outcome> {
-  routes = report.promising + report.undetermined + report.broken
-  Map.of(routes, route => (name_of(route), route.outcome))
+pub fn reported_judgments(report: Report) -> Map<Text, Judgment> {
+  Map.of(all_routes(report), route => {
+    var verdicts = route.steps.map(step => step.verdict)
+    if route.breaks_at is some(step) { verdicts.push(step.verdict) }
+    (name_of(route), Judgment { outcome: route.outcome, verdicts })
+  })
 }
 
 fn name_of_obstacle(obstacle: Explanation) -> Text { "{obstacle.reason} {obstacle.event else "-"}" }
 
-fn in_order(facts: [Fact]) -> List<Fact> { facts.sorted_by(fact => json.encode(fact)) }
+fn sorted_facts(facts: [Fact]) -> List<Fact> { facts.sorted_by(fact => json.encode(fact)) }
 
 // Sorts the lists whose order the model doesn't give.
 fn normalized(take routes: List<Route>) -> List<Route> {
   for edit route in routes {
-    route.documents_needed = in_order(route.documents_needed)
+    route.documents_needed = sorted_facts(route.documents_needed)
     for edit step in route.steps { normalize(edit step) }
     if edit route.breaks_at is some(step) { normalize(edit step) }
   }
@@ -730,12 +730,12 @@ fn normalized(take routes: List<Route>) -> List<Route> {
 
 fn normalize(edit step: Step) {
   step.obstacles.sort_by(obstacle => name_of_obstacle(obstacle))
-  step.dates_to_confirm = in_order(step.dates_to_confirm)
+  step.dates_to_confirm = sorted_facts(step.dates_to_confirm)
 }
 
 fn compare_with_model(family: Family, country: Country) {
   (report, expected) = (screened(family, country), normalized(modeled(family, country.rules)))
-  found = normalized(report.promising + report.undetermined + report.broken)
+  found = normalized(all_routes(report))
   expect found.map(route => name_of(route)) == expected.map(route => name_of(route))
 
   days = expected.map(route => days_to_search(route, family, country.rules))
@@ -748,7 +748,7 @@ fn compare_with_model(family: Family, country: Country) {
   expect report.searches_needed == as_entries(days.join([]))
 
   needed = Set.of(expected.flat_map(route => route.documents_needed))
-  expect in_order(report.documents_needed) == in_order(needed.keys())
+  expect sorted_facts(report.documents_needed) == sorted_facts(needed.keys())
 
   for routes in [report.promising, report.undetermined, report.broken] {
     expect routes
@@ -785,7 +785,7 @@ test "confirming the listed dates decides a line" (seed: u32) {
 }
 
 fn routes_by_name(report: Report) -> Map<Text, Route> {
-  Map.of(report.promising + report.undetermined + report.broken, route => (name_of(route), route))
+  Map.of(all_routes(report), route => (name_of(route), route))
 }
 
 fn days_asked(needed: [NeededSearch]) -> Set<SearchDay> {
@@ -839,12 +839,12 @@ test "searches and places lived in change no outcome, step or document" (seed: u
   (country, family) = (random_country(edit rng), random_family(edit rng))
   (before, after) = (screened(family, country), screened(with_searches(edit rng, family), country))
   expect after.outcome == before.outcome
-  expect in_order(after.documents_needed) == in_order(before.documents_needed)
+  expect sorted_facts(after.documents_needed) == sorted_facts(before.documents_needed)
   expect apart_from_searches(after) == apart_from_searches(before)
 }
 
 fn apart_from_searches(report: Report) -> List<Route> {
-  (report.promising + report.undetermined + report.broken)
+  all_routes(report)
     .map(route => Route { ..route, searches_needed: [], ready: false })
     .sorted_by(route => name_of(route))
 }
@@ -901,8 +901,7 @@ test "a narrowed family is judged on just the days that it could have been" (see
   if possible_families(family, today: 0).is_empty() { return }
 
   report = screened(Family { people: narrowed(family.people, today: 0) }, country)
-  expect reported_verdicts(report) == possible_verdicts(family, country.rules, today: 0)
-  expect reported_outcomes(report) == possible_outcomes(family, country.rules, today: 0)
+  expect reported_judgments(report) == possible_judgments(family, country.rules, today: 0)
 }
 
 // The model can't try ranges this wide, so it takes the earliest or the latest day of every one.

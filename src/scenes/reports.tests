@@ -135,8 +135,7 @@ test "each step and each line is judged on just the days that it could have been
       }
 
       report = read_report(ann, open_case(ann, family), "veldra")
-      expect model.reported_verdicts(report) == model.possible_verdicts(family, rules, today)
-      expect model.reported_outcomes(report) == model.possible_outcomes(family, rules, today)
+      expect model.reported_judgments(report) == model.possible_judgments(family, rules, today)
     }
   })
 }
