@@ -6,10 +6,12 @@ import sql
 import tasks
 import server/scenarios
 import server/test_db
+import ../comparison
 import ../family { Event, Family, Person, Search, applicant, birth_of }
 import ../main { with_saved_case, with_server }
 import ../model
 import ../names { Handle, Name }
+import ../random_cases { all_adopted, crowded_family, with_rival_searches }
 import ../samples { add_parent, day, link, naturalize, only_applicant, search_of, span }
 import ../serving {
   add_account, admin, listed, on_file, open_case, outcome_in_arvenia, read_case, read_report,
@@ -235,10 +237,10 @@ test "searches are refused just if they leave some event no possible day" (seed:
     var rng = random.new(seed)
     today = day("2027-03-01")
     for _ in 0..20 {
-      bare = model.all_adopted(model.crowded_family(edit rng, today), today)
+      bare = all_adopted(crowded_family(edit rng, today), today)
       if model.possible_families(bare, today).is_empty() { continue }
 
-      family = model.with_rival_searches(edit rng, bare, today)
+      family = with_rival_searches(edit rng, bare, today)
       answer = refusal(admin().post("/cases", json.encode(family)))
       if model.disproved_event(family, today) is some(field) {
         expect answer == "contradicted at {field}"

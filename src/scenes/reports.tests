@@ -4,12 +4,14 @@ import keys
 import random
 import tasks
 import server/scenarios { TestClient }
+import ../comparison { reported_judgments }
 import ../family { Event, Family, Person, Record, applicant }
 import ../law { Country, Rule, Rules }
 import ../lines { Ancestry }
 import ../main { with_server }
 import ../model
 import ../names { Handle }
+import ../random_cases { all_adopted, crowded_family, random_country, scattered_family }
 import ../samples {
   add_parent, day, generous, link, naturalize, only_applicant, sample_law, span, veldra,
 }
@@ -124,18 +126,18 @@ test "each step and each line is judged on just the days that it could have been
   with_server(() => {
     var rng = random.new(seed)
     (ann, today) = (add_account("ann"), day("2027-03-01"))
-    rules = model.random_country(edit rng, from: today - 12).rules
+    rules = random_country(edit rng, from: today - 12).rules
     expect admin().put("/countries/veldra", rule_set(rules)).status() == 204
 
     for _ in 0..5 {
-      family = model.all_adopted(model.crowded_family(edit rng, today), today)
+      family = all_adopted(crowded_family(edit rng, today), today)
       if model.possible_families(family, today).is_empty() {
         expect ann.post("/cases", json.encode(family)).status() == 422
         continue
       }
 
       report = read_report(ann, open_case(ann, family), "veldra")
-      expect model.reported_judgments(report) == model.possible_judgments(family, rules, today)
+      expect reported_judgments(report) == model.possible_judgments(family, rules, today)
     }
   })
 }
@@ -292,7 +294,7 @@ test "a report lists just what its screening passed over" (seed: u32) {
     places: List<Handle> = ["arvenia", "kestria", "arvenai", "us", "u-s", "u2"]
     var entered: List<Handle> = ["arvenia", "kestria"]
     for _ in 0..3 {
-      family = model.scattered_family(edit rng, places)
+      family = scattered_family(edit rng, places)
       report = ann.get("{open_case(ann, family)}/screenings/arvenia")
       expect report.json_at("places_without_rules")
         == json.encode(model.places_without_rules(family, entered))
