@@ -9,6 +9,7 @@ import server/row
 import server/verbs { Verbs }
 import ./access { Identity }
 import ./countries
+import ./dates
 import ./elsewhere
 import ./family { Family, Person, Record, Search, has_underage_parent, narrowed }
 import ./family_store
@@ -88,13 +89,13 @@ fn screen_case(
     )
   })
 
-  today = family_store.today()
+  today = dates.today()
   http.json(200, request.compute(() => {
     claim if succeeds { not has_underage_parent(family.people) }
 
     // The database may hold a case from a version that only compared two dates at a time.
-    people = narrowed(family.people, today) catch refusal { fail family_store.refused(refusal) }
-    family.check_credible(people) catch refusal { fail family_store.refused(refusal) }
+    people = narrowed(family.people, today) catch refusal { fail refusal.to_error() }
+    family.check_credible(people) catch refusal { fail refusal.to_error() }
     ancestry = Ancestry(Family { people }) catch _ {
       panic("a family is only saved if it can be screened")
     }

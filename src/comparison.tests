@@ -2,7 +2,7 @@
 import json
 import random
 import ./dates
-import ./family { Fact, Family, Record, Refusal, Search, narrowed }
+import ./family { Fact, Family, Record, Search, narrowed }
 import ./law { Country, Rule }
 import ./lines { Ancestry }
 import ./model {
@@ -11,6 +11,7 @@ import ./model {
   possible_judgments, redate, settled,
 }
 import ./random_cases { crowded_family, random_country, random_family, random_pair, with_searches }
+import ./refusals { Refusal }
 import ./screening { Report, Route }
 import ./searches { NeededSearch }
 import ./transmission { Step }

@@ -7,6 +7,9 @@ pub type Day = DayNumber
 pub const first_day = -719_528
 pub const last_day = 2_932_896
 
+// It's the latest date anywhere, so that today is never in the future for a client abroad.
+pub fn today() -> Day { time.date(Clock.now() + 14h).day_number() }
+
 // A date that's known to lie between two days, both included. They're the same if it's exact.
 pub data Span { first: Day, last: Day } where first <= last
 

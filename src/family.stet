@@ -3,10 +3,12 @@ part chronology, replacement, proofs/chronology
 
 import json { Json }
 import sql { Row }
+import ./coverage { Subject }
 import ./dates { Day, Span, age }
 import ./law { ParentRole }
 import ./names { Handle, Name }
-import ./runs { has_day, uncovered }
+import ./refusals { Flaw, Refusal }
+import ./runs { has_day }
 
 // The person whose claim is screened.
 pub const applicant: Handle = "applicant"
@@ -70,40 +72,6 @@ pub data Search is Json, Row {
   covers: Span,
 }
 
-// What a search looks for.
-pub data Subject { person: Handle, kind: EventKind, country: Handle }
-
-pub spec fn Subject.is_covered(self, day: Int, searches: Searches) -> Bool {
-  any _, search in searches {
-    search.person == @person
-      and search.kind == @kind
-      and search.country == @country
-      and search.covers.has(day)
-  }
-}
-
-// Those of the days that no search for the subject covers.
-pub fn Subject.unsearched(self, days: [Span], searches: Searches) -> List<Span> {
-  claim every day: Int {
-    has_day(result, day) == (has_day(days, day) and not @is_covered(day, searches))
-  }
-
-  uncovered(days, @covered(searches))
-}
-
-fn Subject.covered(self, searches: Searches) -> List<Span> {
-  claim every day: Int { has_day(result, day) == @is_covered(day, searches) }
-
-  var covered = List<Span>()
-  for _, search in searches {
-    if search.person == @person and search.kind == @kind and search.country == @country {
-      covered.push(search.covers)
-    }
-  }
-
-  covered
-}
-
 pub fn birth_of(person: Handle) -> Fact { Fact { kind: :birth, person } }
 
 pub fn adoption_of(person: Handle, parent: Handle) -> Fact {
@@ -164,29 +132,6 @@ pub fn Family.remove_person(edit self, id: Handle) {
 }
 
 // ## Families that are refused
-
-pub table Flaw         | message: Literal {
-  no_applicant         | "one person must be called applicant"
-  unknown_parent       | "this parent isn't among the people"
-  second_birth_parent  | "a person has only one mother and one father by birth"
-  own_ancestor         | "nobody can be their own ancestor"
-  parent_not_older     | "a parent must be born before their child"
-  parent_too_young     | "a birth parent must be at least 10 at their child's birth"
-  before_birth         | "this can't have happened before the person was born"
-  in_future            | "this date hasn't come yet"
-  unknown_fact         | "this record is of something that isn't in the case"
-  unknown_person       | "this search is of someone who isn't in the case"
-  contradicted         | "searches cover every day on which this could have happened"
-  different_person     | "records or searches name the person whom this one would replace"
-  too_many_people      | "a case can't have more than 200 people"
-  too_many_records     | "a case can't have more than 1000 records"
-  too_many_searches    | "a case can't have more than 300 searches"
-  too_many_lines       | "a case can't have more than 500 lines"
-  too_many_generations | "a line can't go back more than 12 generations"
-}
-
-// The field is the flaw's path in the family's JSON.
-pub data Refusal { flaw: Flaw, field: Text }
 
 // Returns the narrowed people, or fails with a Refusal. Uncertain dates are only refused if no
 // choice of their days is in order.

@@ -1,13 +1,12 @@
 // Keeps a family in its five tables. Only a family that can be screened is ever saved.
 import error
 import sql { Row }
-import time
 import server/db { Tx }
 import ./access { FamilyRows, OtherFamilies, OwnFamily }
-import ./dates { Day, Span }
+import ./dates { Span }
 import ./elsewhere { RecordedBirth }
 import ./family {
-  Event, Family, Parentage, Person, Record, Refusal, Residences, Search, has_underage_parent,
+  Event, Family, Parentage, Person, Record, Residences, Search, has_underage_parent,
 }
 import ./lines { Ancestry }
 import ./names { Handle, Name }
@@ -85,7 +84,7 @@ pub fn change(edit tx: Tx, rows: OwnFamily, apply: fn(edit Family) fails error.E
   var after = copy before
   apply(edit after)
   check(after)
-  after.check_replacements(before.people) catch refusal { fail refused(refusal) }
+  after.check_replacements(before.people) catch refusal { fail refusal.to_error() }
   update(edit tx, rows, before, after)
 }
 
@@ -101,20 +100,12 @@ fn check(family: Family) {
   claim if succeeds { not has_underage_parent(family.people) }
 
   {
-    people = family.check(today())
+    people = family.check(dates.today())
     _ = Ancestry(family)
     family.check_credible(people)  // It comes last, so that it hides no other refusal.
   } catch refusal {
-    fail refused(refusal)
+    fail refusal.to_error()
   }
-}
-
-// It's the latest date anywhere, so that today is never in the future for a client abroad.
-pub fn today() -> Day { time.date(Clock.now() + 14h).day_number() }
-
-pub fn refused(refusal: Refusal) -> error.Error {
-  reason = error.new(422, "{refusal.flaw.message}", code: "{refusal.flaw}")
-  error.with_field(reason, refusal.field)
 }
 
 fn insert(edit tx: Tx, rows: OwnFamily, family: Family) {

@@ -1,8 +1,9 @@
 // Finds every line along which a country's citizenship could have reached the applicant.
 part proofs/lines
 
-import ./family { Family, People, Person, Refusal, applicant }
+import ./family { Family, People, Person, applicant }
 import ./names { Handle }
+import ./refusals { Refusal }
 
 // These bound the size of a report. Cousins who marry can double the lines in each generation.
 pub const max_generations = 12

@@ -2,8 +2,9 @@
 part proofs/screening
 
 import json { Json }
+import ./coverage { Subject }
 import ./elsewhere { OnFile }
-import ./family { Fact, People, Records, Searches, Subject, adoption_of, birth_of, event_of }
+import ./family { Fact, People, Records, Searches, adoption_of, birth_of, event_of }
 import ./law { Country }
 import ./lines { Ancestry, Chain, Line, is_line, is_linked }
 import ./names { Handle }

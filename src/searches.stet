@@ -2,8 +2,9 @@
 part proofs/searches
 
 import json { Json }
+import ./coverage { Subject }
 import ./dates { Day, Span }
-import ./family { EventKind, People, Person, Searches, Subject }
+import ./family { EventKind, People, Person, Searches }
 import ./law { Country, LossCause, Rules, periods, rule_on }
 import ./lines { Ancestry, Line }
 import ./names { Handle }
