@@ -307,8 +307,9 @@ Proved of the report's other lists, each of which is sorted and has no repeats:
   only tested.
 
 Where the proofs stop:
-- They follow NOTES.md's reading of the spec. When a line holds is written in src/history.stet, the
-  documents that it rests on in src/screening.stet, and what to search in src/proofs/searches.stet.
+- They follow the reading of SPEC.md that's given here and, for the finer rules, in NOTES.md. It's
+  written out in src/specs/, where transmission.stet says when a line holds, screening.stet what a
+  route has to show, and searches.stet what to search.
 - They take the client's word for each fact, record and search. A record still counts after its
   person's name or birth date is corrected.
 - They start from a family and rules that have been loaded and accepted, and end before the report is

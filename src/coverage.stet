@@ -1,4 +1,6 @@
 // Which days a client's searches cover.
+part specs/coverage
+
 import ./dates { Span }
 import ./family { EventKind, Searches }
 import ./names { Handle }
@@ -6,15 +8,6 @@ import ./runs { has_day, uncovered }
 
 // What a search looks for.
 pub data Subject { person: Handle, kind: EventKind, country: Handle }
-
-pub spec fn Subject.is_covered(self, day: Int, searches: Searches) -> Bool {
-  any _, search in searches {
-    search.person == @person
-      and search.kind == @kind
-      and search.country == @country
-      and search.covers.has(day)
-  }
-}
 
 // Those of the days that no search for the subject covers.
 pub fn Subject.unsearched(self, days: [Span], searches: Searches) -> List<Span> {

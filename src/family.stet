@@ -1,5 +1,5 @@
 // What a client says about their family, and whether it could be true.
-part chronology, replacement, proofs/chronology
+part chronology, replacement, proofs/chronology, specs/checks, specs/chronology, specs/family
 
 import json { Json }
 import sql { Row }
@@ -83,10 +83,6 @@ pub fn event_of(person: Handle, event: Handle, kind: EventKind) -> Fact {
     :naturalization => Fact { kind: :naturalization, person, event }
     :renunciation => Fact { kind: :renunciation, person, event }
   }
-}
-
-pub spec fn Person.has_place(self, place: Handle) -> Bool {
-  @born_in == place or @lived_in.has(place) or any _, event in @events { event.country == place }
 }
 
 pub fn Person.places(self) -> List<Handle> {
@@ -190,19 +186,6 @@ fn is_too_young(parent_born: Span, child_born: Span) -> Bool {
   claim result == is_always_under_ten(parent_born, child_born)
 
   age(parent_born.first, child_born.last) < min_parent_age
-}
-
-spec fn is_contradicted(person: Handle, event: Event, searches: Searches) -> Bool {
-  subject = Subject { person, kind: event.kind, country: event.country }
-  every day: Int {
-    if event.date.has(day) { subject.is_covered(day, searches) }
-  }
-}
-
-pub spec fn has_contradiction(people: People, searches: Searches) -> Bool {
-  any id, person in people {
-    any _, event in person.events { is_contradicted(id, event, searches) }
-  }
 }
 
 fn is_ruled_out(person: Handle, event: Event, searches: Searches) -> Bool {

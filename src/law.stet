@@ -1,4 +1,6 @@
 // A country's dated rules, and which of them is in force on a day.
+part proofs/law, specs/law
+
 import json { Json }
 import sql { Row }
 import time { Date }
@@ -48,12 +50,6 @@ fn Rule.first_day(self) -> Day {
   if @starts_on is some(date) { date.day_number() } else { dates.first_day }
 }
 
-// The rule in force on a day is the last one to have started.
-pub spec fn rule_on(rules: Rules, day: Int) -> Rule {
-  rules.last_where(rule => rule.starts_on is not some(start) or start.day_number() <= day)
-    else rules[0]
-}
-
 // Some days on all of which one rule is in force.
 pub data Period { days: Span, rule: read Rule }
 
@@ -85,14 +81,4 @@ pub fn periods(rules: Rules, span: Span) -> List<Period> {
   }
 
   found
-}
-
-// A rule is in force from its start until the next one's.
-proof fn rule_lasts(rules: Rules, at: Int) {
-  require 0 <= at < rules.size
-  claim every day: Day {
-    if rules[at].first_day() <= day and (at + 1 == rules.size or day < rules[at + 1].first_day()) {
-      identical(rule_on(rules, day), rules[at])
-    }
-  }
 }

@@ -1,16 +1,7 @@
 // Sets of days, which are kept as lists of spans.
+part specs/runs
+
 import ./dates { Span }
-
-pub spec fn has_day(spans: [Span], day: Int) -> Bool {
-  any span in spans { span.has(day) }
-}
-
-// They're in order, and no two overlap or touch.
-pub spec fn are_runs(spans: [Span]) -> Bool {
-  every later in 0..spans.size {
-    every earlier in 0..later { spans[earlier].last + 1 < spans[later].first }
-  }
-}
 
 // Each unbroken run of the spans' days, earliest first.
 pub fn runs_of(spans: [Span]) -> List<Span> {

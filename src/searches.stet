@@ -1,5 +1,5 @@
 // The searches that would show that each ancestor on a line kept the citizenship.
-part proofs/searches
+part specs/searches
 
 import json { Json }
 import ./coverage { Subject }

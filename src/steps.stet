@@ -3,7 +3,7 @@
 // Ranges may be centuries wide, so no function here goes through their days. While one rule is in
 // force, an earlier adoption always helps, and a later birth helps with everything but a loss. So
 // it's enough to try the ends of each period.
-part doubts, proofs/steps
+part doubts, proofs/steps, specs/steps
 
 import json { Json }
 import ./dates { Day, Span, age }

@@ -1,6 +1,6 @@
 // Follows a citizenship down one line, and explains each step. Nothing here can see the client's
 // records, so a missing document can't change a verdict.
-part history, proofs/order, proofs/transmission, proofs/unknown
+part proofs/order, proofs/transmission, proofs/unknown, specs/transmission
 
 import json { Json }
 import ./dates { Day, Span, age }
@@ -43,37 +43,6 @@ pub data Explanation is Json {
 
 // Someone on a line, and their naturalization if the line starts with it.
 data Holder { id: Handle, person: read Person, naturalization: Handle? = none }
-
-spec fn Holder.is_valid(self, country: Country) -> Bool {
-  @naturalization is not some(event) or is_tie(:naturalization(event), @person, country.code)
-}
-
-// Whether a step shows the people and the date that belong at this position of a line.
-pub spec fn Step.stands_at(self, line: Line, at: Int, people: People) -> Bool {
-  if at == line.chain.size { return @kind == :retention and @person == applicant }
-  holder = holder_at(line, at, people) else return false
-  @person == holder.id
-    and @parent == line.chain.get(at - 1)
-    and @event == holder.naturalization
-    and if holder.naturalization is some(event) {
-      @kind == :naturalization and @date == holder.person.events.get(event)?.date
-    } else {
-      @kind == (if at == 0 { :birth } else { :descent }) and @date == holder.person.born
-    }
-}
-
-// A step passes if it would in every history, and breaks if it would in none.
-pub spec fn is_verdict_at(
-  verdict: Verdict,
-  line: Line,
-  at: Int,
-  people: People,
-  country: Country,
-) -> Bool {
-  (verdict == :passes) == (every history: History { history.passes_at(line, at, people, country) })
-    and (verdict == :breaks)
-      == every history: History { not history.passes_at(line, at, people, country) }
-}
 
 pub fn follow(line: Line, ancestry: Ancestry, country: Country) -> List<Step> {
   proved require is_line(line, ancestry.people, country.code), line.chain.all_distinct(id => id)

@@ -1,5 +1,14 @@
-// What a client can count on of their searches, on any route that `screen` returns.
+// What's true of the routes that `screen` returns.
 part of screening
+
+proof fn outcomes_add_up(routes: [Route]) {
+  claim routes.size
+    == routes.count(route => route.outcome == :holds)
+      + routes.count(route => route.outcome == :undetermined)
+      + routes.count(route => route.outcome == :broken)
+}
+
+// ## What a client can count on of their searches
 
 // This goes by what a line means, and not by the rule for which days to search.
 pub proof fn no_loss_is_missed(

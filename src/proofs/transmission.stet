@@ -5,7 +5,7 @@ part of transmission
 // ## A harm that never happens
 
 // A client who knows every date always gets an answer.
-pub proof fn exact_dates_decide(line: Line, people: People, country: Country) {
+pub proof fn exact_dates_decide_line(line: Line, people: People, country: Country) {
   require every _, person in people {
     person.born.is_exact()
       and (every _, event in person.events { event.date.is_exact() })
@@ -26,6 +26,10 @@ pub proof fn exact_dates_decide(line: Line, people: People, country: Country) {
 }
 
 // ## A status
+
+spec fn Holder.is_valid(self, country: Country) -> Bool {
+  @naturalization is not some(event) or is_tie(:naturalization(event), @person, country.code)
+}
 
 spec fn is_loss_of(loss: Loss, person: Person, country: Country) -> Bool {
   person.events.get(loss.event) is some(event)

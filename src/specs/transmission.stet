@@ -117,3 +117,32 @@ spec fn History.naturalized(self, holder: Holder) -> Day? {
 spec fn History.happened(self, holder: Holder, id: Handle, event: Event) -> Day {
   @day_of(event_of(holder.id, id, event.kind), event.date)
 }
+
+// ## What a step has to show
+
+// Whether a step shows the people and the date that belong at this position of a line.
+pub spec fn Step.stands_at(self, line: Line, at: Int, people: People) -> Bool {
+  if at == line.chain.size { return @kind == :retention and @person == applicant }
+  holder = holder_at(line, at, people) else return false
+  @person == holder.id
+    and @parent == line.chain.get(at - 1)
+    and @event == holder.naturalization
+    and if holder.naturalization is some(event) {
+      @kind == :naturalization and @date == holder.person.events.get(event)?.date
+    } else {
+      @kind == (if at == 0 { :birth } else { :descent }) and @date == holder.person.born
+    }
+}
+
+// A step passes if it would in every history, and breaks if it would in none.
+pub spec fn is_verdict_at(
+  verdict: Verdict,
+  line: Line,
+  at: Int,
+  people: People,
+  country: Country,
+) -> Bool {
+  (verdict == :passes) == (every history: History { history.passes_at(line, at, people, country) })
+    and (verdict == :breaks)
+      == every history: History { not history.passes_at(line, at, people, country) }
+}
