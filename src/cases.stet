@@ -8,10 +8,11 @@ import server/owned
 import server/row
 import server/verbs { Verbs }
 import ./access { Identity }
+import ./checks { has_too_young_parent }
 import ./countries
 import ./dates
 import ./elsewhere
-import ./family { Family, Person, Record, Search, has_underage_parent, narrowed }
+import ./family { Family, Person, Record, Search }
 import ./family_store
 import ./lines { Ancestry }
 import ./names { Handle }
@@ -91,11 +92,9 @@ fn screen_case(
 
   today = dates.today()
   http.json(200, request.compute(() => {
-    claim if succeeds { not has_underage_parent(family.people) }
+    claim if succeeds { not has_too_young_parent(family.people) }
 
-    // The database may hold a case from a version that only compared two dates at a time.
-    people = narrowed(family.people, today) catch refusal { fail refusal.to_error() }
-    family.check_credible(people) catch refusal { fail refusal.to_error() }
+    people = checks.before_screening(family, today) catch refusal { fail refusal.to_error() }
     ancestry = Ancestry(Family { people }) catch _ {
       panic("a family is only saved if it can be screened")
     }

@@ -1,6 +1,7 @@
 // Compares the screening of random families with the slow model's.
 import json
 import random
+import ./checks
 import ./dates
 import ./family { Fact, Family, Record, Search, narrowed }
 import ./law { Country, Rule }
@@ -10,8 +11,10 @@ import ./model {
   is_in_order, is_to_be_searched, modeled, name_of_line, name_of_obstacle, possible_families,
   possible_judgments, redate, settled,
 }
-import ./random_cases { crowded_family, random_country, random_family, random_pair, with_searches }
-import ./refusals { Refusal }
+import ./random_cases {
+  all_adopted, crowded_family, random_country, random_family, random_pair, with_searches,
+}
+import ./refusals { Flaw }
 import ./screening { Report, Route }
 import ./searches { NeededSearch }
 import ./transmission { Step }
@@ -206,14 +209,21 @@ test "each search for a gap only removes days, until every route that holds is r
 
 // ## Narrowing
 
+fn first_flaw(family: Family) -> Flaw? {
+  checks.before_saving(family, saved: Map(), today: 0) catch refusal { return refusal.flaw }
+  none
+}
+
 test "a family's dates clash just if no choice of them is in order" (seed: u32) {
   var rng = random.new(seed)
   for _ in 0..10 {
     family = crowded_family(edit rng, today: 0)
     if possible_families(family, today: 0).is_empty() {
-      expect family.check(today: 0) fails Refusal { .. }
+      expect first_flaw(family) is some(:in_future | :before_birth | :parent_not_older)
+    } else if family == all_adopted(family, today: 0) {
+      expect first_flaw(family) is none
     } else {
-      _ = family.check(today: 0)
+      expect first_flaw(family) == :parent_too_young  // That's checked after the dates' order.
     }
   }
 }

@@ -3,12 +3,10 @@ import error
 import sql { Row }
 import server/db { Tx }
 import ./access { FamilyRows, OtherFamilies, OwnFamily }
+import ./checks
 import ./dates { Span }
 import ./elsewhere { RecordedBirth }
-import ./family {
-  Event, Family, Parentage, Person, Record, Residences, Search, has_underage_parent,
-}
-import ./lines { Ancestry }
+import ./family { Event, Family, Parentage, People, Person, Record, Residences, Search }
 import ./names { Handle, Name }
 
 data PersonRow is Row {
@@ -73,7 +71,7 @@ pub fn recorded_births(edit tx: Tx, rows: OtherFamilies, names: [Name]) -> List<
 
 // Saves a new case's family, or fails with 422.
 pub fn add(edit tx: Tx, rows: OwnFamily, family: Family) {
-  check(family)
+  check(family, saved: Map())
   insert(edit tx, rows, family)
 }
 
@@ -83,29 +81,22 @@ pub fn change(edit tx: Tx, rows: OwnFamily, apply: fn(edit Family) fails error.E
   before = load(edit tx, rows.read_only())
   var after = copy before
   apply(edit after)
-  check(after)
-  after.check_replacements(before.people) catch refusal { fail refusal.to_error() }
+  check(after, saved: before.people)
   update(edit tx, rows, before, after)
 }
 
 fn update(edit tx: Tx, rows: OwnFamily, before: Family, after: Family) {
   // No change hands one person's records or searches to their replacement.
-  proved require not after.inherits_from(before.people)
+  proved require not checks.hands_on_papers(after, before.people)
 
   delete(edit tx, rows, before.without(after))
   insert(edit tx, rows, after.without(before))
 }
 
-fn check(family: Family) {
-  claim if succeeds { not has_underage_parent(family.people) }
+fn check(family: Family, saved: People) {
+  claim if succeeds { not checks.has_too_young_parent(family.people) }
 
-  {
-    people = family.check(dates.today())
-    _ = Ancestry(family)
-    family.check_credible(people)  // It comes last, so that it hides no other refusal.
-  } catch refusal {
-    fail refusal.to_error()
-  }
+  checks.before_saving(family, saved, dates.today()) catch refusal { fail refusal.to_error() }
 }
 
 fn insert(edit tx: Tx, rows: OwnFamily, family: Family) {

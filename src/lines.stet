@@ -17,6 +17,9 @@ pub type Origin = birth | naturalization(event: Handle) | no_tie
 
 pub data Line { chain: Chain, origin: Origin }
 
+// Fails with a Refusal if there are too many lines or generations to screen.
+pub fn check_limits(people: People) { _ = chains_in(people) }
+
 // A family's people, with one chain for each way up from the applicant.
 pub type Ancestry { pub readonly people: People, chains: List<Chain> }
   claim every chain: Chain { @chains.has(chain) == is_chain(chain, @people) }
@@ -45,7 +48,7 @@ pub fn Ancestry.linked(self) -> Set<Handle> {
   Set.of(@chains.map(chain => chain[0]))
 }
 
-// Nearer ancestors come first.
+// Nearer ancestors come first. It fails with a Refusal past `max_lines` or `max_generations`.
 fn chains_in(people: People) -> List<Chain> {
   claim if succeeds {
     is_traced(result, people) and result.all_distinct(chain => chain)

@@ -11,9 +11,9 @@ import server/http
 import ./access { Identity, Role }
 import ./accounts
 import ./cases
+import ./checks { has_contradiction }
 import ./countries
 import ./database
-import ./family { has_contradiction }
 import ./screening
 
 // No report rests on an event that the client's own searches rule out.

@@ -1,5 +1,5 @@
 // What the checks on a family refuse.
-part of family
+part of checks
 
 // ## Events that searches contradict
 
@@ -19,17 +19,17 @@ pub spec fn has_contradiction(people: People, searches: Searches) -> Bool {
 // ## Parents who are too young
 
 // Some birth parent is under 10 at their child's birth, on every pair of those two's days.
-pub spec fn has_underage_parent(people: People) -> Bool {
+pub spec fn has_too_young_parent(people: People) -> Bool {
   any _, child in people {
     any id, parentage in child.parents {
       parentage.adopted is none
         and people.get(id) is some(parent)
-        and is_always_under_ten(parent.born, child.born)
+        and is_always_too_young(parent.born, child.born)
     }
   }
 }
 
-spec fn is_always_under_ten(born: Span, days: Span) -> Bool {
+spec fn is_always_too_young(born: Span, days: Span) -> Bool {
   every birth: Day {
     every day: Day {
       if born.has(birth) and days.has(day) { age(birth, day) < 10 }
@@ -47,10 +47,10 @@ spec fn is_replaced(id: Handle, before: People, after: People) -> Bool {
 }
 
 // Some record or search now names a different person.
-pub spec fn Family.inherits_from(self, before: People) -> Bool {
-  (any _, search in @searches { is_replaced(search.person, before, @people) })
-    or any _, record in @records {
-      is_replaced(record.proves.person, before, @people)
-        or (record.proves.parent is some(parent) and is_replaced(parent, before, @people))
+pub spec fn hands_on_papers(family: Family, before: People) -> Bool {
+  (any _, search in family.searches { is_replaced(search.person, before, family.people) })
+    or any _, record in family.records {
+      is_replaced(record.proves.person, before, family.people)
+        or (record.proves.parent is some(parent) and is_replaced(parent, before, family.people))
     }
 }

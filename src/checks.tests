@@ -1,7 +1,8 @@
+import ./family { EventKind, Fact, Record, adoption_of, birth_of, event_of }
 import ./samples { add_parent, day, link, naturalize, only_applicant, search_of }
 
 fn Family.verdict(self) -> Text {
-  @check_credible(@check(today: day("2027-03-01"))) catch refusal {
+  before_saving(self, saved: Map(), today: day("2027-03-01")) catch refusal {
     return "{refusal.flaw} at {refusal.field}"
   }
 
