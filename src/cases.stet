@@ -8,15 +8,12 @@ import server/owned
 import server/row
 import server/verbs { Verbs }
 import ./access { Identity }
+import ./case_report { CaseReport }
 import ./checks { has_too_young_parent }
-import ./countries
 import ./dates
-import ./elsewhere
 import ./family { Family, Person, Record, Search }
 import ./family_store
-import ./lines { Ancestry }
 import ./names { Handle }
-import ./screening
 
 const max_cases = 100
 
@@ -78,29 +75,12 @@ fn screen_case(
   id: Int,
   country: Handle,
 ) -> http.Response {
-  (family, law, entered, births) = db.snapshot(tx => {
-    loaded = family_store.load(edit tx, access.seen_family(user, id))
-    places = loaded.people.values().flat_map(person => person.places())
-    names = loaded.people.map((_, person) => person.name)
-    (
-      loaded,
-      error.found(countries.find(edit tx, country)),
-      countries.entered_among(edit tx, places),
-      family_store.recorded_births(edit tx, access.seen_other_families(user, id), names),
-    )
-  })
-
+  sources = db.snapshot(tx => case_report.load(edit tx, user, id, country))
   today = dates.today()
   http.json(200, request.compute(() => {
-    claim if succeeds { not has_too_young_parent(family.people) }
+    claim if succeeds { not has_too_young_parent(sources.family.people) }
 
-    people = checks.before_screening(family, today) catch refusal { fail refusal.to_error() }
-    ancestry = Ancestry(Family { people }) catch _ {
-      panic("a family is only saved if it can be screened")
-    }
-
-    var report = screening.screen(ancestry, family.records, family.searches, law, entered)
-    report.on_file_elsewhere = elsewhere.on_file(report.documents_needed, family.people, births)
+    report = CaseReport(sources, today) catch refusal { fail refusal.to_error() }
     json.encode(report)
   }))
 }

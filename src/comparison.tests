@@ -20,7 +20,7 @@ import ./searches { NeededSearch }
 import ./transmission { Step }
 
 fn screened(family: Family, country: Country) -> Report {
-  screening.screen(Ancestry(family), family.records, family.searches, country, Set())
+  screening.screen(Ancestry(family.people), family.records, family.searches, country, Set())
 }
 
 fn name_of(route: Route) -> Text { name_of_line(route.line, route.steps) }

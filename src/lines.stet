@@ -1,7 +1,7 @@
 // Finds every line along which a country's citizenship could have reached the applicant.
 part proofs/lines, specs/lines
 
-import ./family { Family, People, Person, applicant }
+import ./family { People, Person, applicant }
 import ./names { Handle }
 import ./refusals { Refusal }
 
@@ -27,13 +27,13 @@ pub type Ancestry { pub readonly people: People, chains: List<Chain> }
   // Nobody is their own ancestor.
   claim every chain in @chains { chain.all_distinct(id => id) }
 
-// The family must have passed its check. This fails with a Refusal if it's too large to screen.
-pub fn Ancestry.new(family: Family) -> Ancestry {
-  claim if succeeds { identical(result.people, family.people) }
+// The applicant and every parent must be among the people. This fails as `check_limits` does.
+pub fn Ancestry.new(take people: People) -> Ancestry {
+  claim if succeeds { identical(result.people, old people) }
 
-  chains = chains_in(family.people)
-  proof chains_are_exact(chains, family.people)
-  Ancestry { people: family.people, chains }
+  chains = chains_in(people)
+  proof chains_are_exact(chains, people)
+  Ancestry { people, chains }
 }
 
 pub fn Ancestry.person(self, id: Handle) -> read Person { person_in(@people, id) }

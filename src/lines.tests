@@ -1,7 +1,8 @@
+import ./family { Family }
 import ./samples { add_parent, link, naturalize, only_applicant }
 
 fn traced(family: Family) -> List<Text> {
-  Ancestry(family).lines("veldra").map(line => {
+  Ancestry(family.people).lines("veldra").map(line => {
     origin: Text = match line.origin {
       :birth => "birth"
       :naturalization(event) => event
@@ -58,7 +59,7 @@ fn count_lines(generations: Int, has_mothers: Bool) -> Text {
     children = if has_mothers { [father, mother] } else { [father] }
   }
 
-  ancestry = Ancestry(family) catch refusal { return refusal.flaw.name }
+  ancestry = Ancestry(family.people) catch refusal { return refusal.flaw.name }
   "{ancestry.lines("us").size}"
 }
 

@@ -1,9 +1,8 @@
-// The report on one family under one country's rules.
+// The report on one family under one country's rules. Nothing here can see another case.
 part proofs/screening, specs/screening
 
 import json { Json }
 import ./coverage { Subject }
-import ./elsewhere { OnFile }
 import ./family { Fact, People, Records, Searches, adoption_of, birth_of, event_of }
 import ./law { Country }
 import ./lines { Ancestry, Chain, Line, is_line, is_linked }
@@ -39,10 +38,8 @@ pub data Report is Json {
   documents_needed: List<Fact>,
   searches_needed: List<NeededSearch>,
   ready: Bool,
-  places_without_rules: List<Handle> = [],
-  not_linked: List<Handle> = [],
-  // This is filled in afterward, so that `screen` never sees another case.
-  on_file_elsewhere: List<OnFile> = [],
+  places_without_rules: List<Handle>,
+  not_linked: List<Handle>,
 }
 
 // `entered` has those of the family's places that are the code of a country with rules.
@@ -129,11 +126,12 @@ pub fn screen(
     }
   }
 
-  Report {
-    ..report(country.code, routes),
+  report(
+    country.code,
+    routes,
     places_without_rules: all_but(ancestral_places(ancestry), entered),
     not_linked: all_but(ancestry.people.keys(), ancestry.linked()),
-  }
+  )
 }
 
 fn ancestral_places(ancestry: Ancestry) -> List<Handle> {
@@ -267,7 +265,12 @@ fn documents_for(line: Line, ancestry: Ancestry, country: Country) -> List<Fact>
   facts
 }
 
-fn report(country: Handle, routes: [Route]) -> Report {
+fn report(
+  country: Handle,
+  routes: [Route],
+  take places_without_rules: List<Handle>,
+  take not_linked: List<Handle>,
+) -> Report {
   claim (result.outcome == :holds) == any route in routes { route.outcome == :holds }
   claim (result.outcome == :broken) == every route in routes { route.outcome == :broken }
 
@@ -294,6 +297,8 @@ fn report(country: Handle, routes: [Route]) -> Report {
 
   claim result.unites_searches()
   claim result.ready == any route in result.routes() { route.ready }
+  claim identical(result.places_without_rules, old places_without_rules)
+  claim identical(result.not_linked, old not_linked)
 
   (promising, undetermined) = (ranked(routes, :holds), ranked(routes, :undetermined))
   proof outcomes_add_up(routes)
@@ -326,6 +331,8 @@ fn report(country: Handle, routes: [Route]) -> Report {
     promising,
     undetermined,
     broken: routes.filter(route => route.outcome == :broken),
+    places_without_rules,
+    not_linked,
   }
 }
 

@@ -2,7 +2,7 @@ import ./family { Event, EventKind, Family, Record, applicant }
 import ./samples { add_parent, naturalize, only_applicant, span, veldra }
 
 fn screened(family: Family) -> Report {
-  screen(Ancestry(family), family.records, family.searches, veldra(), Set())
+  screen(Ancestry(family.people), family.records, family.searches, veldra(), Set())
 }
 
 fn tops(routes: [Route]) -> List<Text> { routes.map(route => route.line[0]) }
@@ -71,7 +71,7 @@ fn between_birth_and_adoption(mother_born_in: Handle, kind: EventKind) -> Outcom
   country.rules[2].lost_by.add(:renunciation)
   add_parent(edit family, applicant, :mother, "mom", "1960", mother_born_in, adopted: "1995")
   family.people["mom"].events["between"] = Event { kind, country: "veldra", date: span("1992") }
-  screen(Ancestry(family), family.records, family.searches, country, Set()).outcome
+  screen(Ancestry(family.people), family.records, family.searches, country, Set()).outcome
 }
 
 test between_birth_and_adoption {

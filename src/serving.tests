@@ -3,6 +3,7 @@
 import json
 import keys { FakeKeys }
 import server/scenarios { Reply, TestClient, as_user }
+import ./case_report { CaseReport }
 import ./family { Family }
 import ./law { Rule }
 import ./screening { Outcome, Report }
@@ -39,8 +40,13 @@ pub fn read_case(client: TestClient, path: Str) -> Family {
   json.decode<Family>(client.get(path).body)
 }
 
+pub fn read_case_report(client: TestClient, path: Str, country: Str = "arvenia") -> CaseReport {
+  json.decode<CaseReport>(client.get("{path}/screenings/{country}").body)
+}
+
+// This leaves out `on_file_elsewhere`.
 pub fn read_report(client: TestClient, path: Str, country: Str = "arvenia") -> Report {
-  json.decode<Report>(client.get("{path}/screenings/{country}").body)
+  read_case_report(client, path, country).report.value
 }
 
 pub fn outcome_in_arvenia(family: Family) -> Outcome {

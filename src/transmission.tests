@@ -3,7 +3,7 @@ import ./samples { add_parent, naturalize, only_applicant, span, veldra }
 
 // The steps of the line that goes back furthest.
 fn followed(family: Family, country: Country = veldra()) -> List<Step> {
-  ancestry = Ancestry(family)
+  ancestry = Ancestry(family.people)
   line = ancestry.lines("veldra").last() else panic("every family has a line")
   follow(line, ancestry, country)
 }

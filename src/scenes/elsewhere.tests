@@ -6,7 +6,6 @@ import server/scenarios
 import ../family { Family, applicant, event_of }
 import ../main { with_server }
 import ../samples { add_parent, naturalize, only_applicant, span }
-import ../screening { Report }
 import ../serving { add_account, admin, on_file, open_case, read_report, server_keys }
 import ./families { birth_record, usual_family }
 
@@ -36,7 +35,7 @@ test "a birth that's on record in another case is listed, and is still needed" {
 
     cousins = open_case(ann, cousins_family())
     expect on_file(ann, path) == grandpa_in([2]) and on_file(ann, cousins) == "[]"
-    expect Report { ..read_report(ann, path), on_file_elsewhere: [] } == before
+    expect read_report(ann, path) == before
   })
 }
 

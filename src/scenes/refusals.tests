@@ -6,7 +6,6 @@ import sql
 import tasks
 import server/scenarios
 import server/test_db
-import ../comparison
 import ../family { Event, Family, Person, Search, applicant, birth_of }
 import ../main { with_saved_case, with_server }
 import ../model

@@ -1,9 +1,11 @@
 // A report's outcome, the rules that it follows, and what it lists as passed over.
+import format { Flat }
 import json
 import keys
 import random
 import tasks
 import server/scenarios { TestClient }
+import ../case_report { CaseReport }
 import ../comparison { reported_judgments }
 import ../family { Event, Family, Person, Record, applicant }
 import ../law { Country, Rule, Rules }
@@ -174,11 +176,9 @@ test "a screening is the proved report for one whole rule set, even as advisers 
     ]
     reports = laws.map(rules => {
       country = Country { ..veldra(), rules }
-      json.encode(
-        screening.screen(Ancestry(family), family.records, family.searches, country, Set.of([
-          country.code,
-        ]))
-      )
+      (ancestry, entered) = (Ancestry(family.people), Set.of([country.code]))
+      report = screening.screen(ancestry, family.records, family.searches, country, entered)
+      json.encode(CaseReport { report: Flat(report), on_file_elsewhere: [] })
     })
 
     expect admin().put("/countries/veldra", rule_set(laws[0])).status() == 204

@@ -9,7 +9,9 @@ import ../family { Event, Family, Person, applicant, event_of }
 import ../main { with_saved_case, with_server }
 import ../samples { add_parent, naturalize, only_applicant, search_of, span }
 import ../screening { Report }
-import ../serving { add_account, admin, listed, open_case, read_case, read_report, server_keys }
+import ../serving {
+  add_account, admin, listed, open_case, read_case, read_case_report, read_report, server_keys,
+}
 import ./families {
   no_us_oath, ready_family, usual_family, with_births_on_record, with_otto_born, with_us_oath,
 }
@@ -67,7 +69,7 @@ test "a case that was saved before there were searches has none, and is asked fo
     expect read_case(admin(), "/cases/1") == with_births_on_record(usual_family())
     expect admin().get("/cases/1").json_at("searches") == `{}`
     expect_usual_report(read_report(admin(), "/cases/1"))
-    expect read_report(admin(), open_case(admin(), usual_family())).on_file_elsewhere.size == 3
+    expect read_case_report(admin(), open_case(admin(), usual_family())).on_file_elsewhere.size == 3
   })
 }
 
@@ -89,12 +91,14 @@ test "a search leaves gaps around its days, and only counts in a country to be s
     family.searches["early"] = no_us_oath("1906/1920")
     family.searches["late"] = no_us_oath("1921/1931-06-01")
     path = open_case(ann, family)
-    (before, in_us) = (read_report(ann, path), "grandpa naturalization us [1899/1905, 1931-06-02]")
-    expect listed(before.searches_needed) == [usual_searches[0], in_us, usual_searches[2]]
+    in_us = "grandpa naturalization us [1899/1905, 1931-06-02]"
+    expect listed(read_report(ann, path).searches_needed)
+      == [usual_searches[0], in_us, usual_searches[2]]
 
+    before = read_case_report(ann, path)
     abroad = search_of("grandpa", :naturalization, "canada", "1850/1925")
     expect ann.put("{path}/searches/abroad", json.encode(abroad)).status() == 204
-    expect read_report(ann, path) == before
+    expect read_case_report(ann, path) == before
 
     grandpa = Person { ..family.people["grandpa"], lived_in: ["canada", "arvenia"] }
     expect ann.put("{path}/people/grandpa", json.encode(grandpa)).status() == 204
