@@ -23,23 +23,12 @@ spec fn must_search_at(
   ancestor = people.get(id) else return false
   next = line.chain.get(at + 1) else return false
   child = people.get(next) else return false
-  has_begun = if at == 0 and line.origin is :naturalization(name) {
-    ancestor.events.get(name) is some(event) and event.date.first < day
-  } else {
-    ancestor.born.first <= day
-  }
-
+  naturalized = naturalized_from(line, at, ancestor)
+  first = if naturalized is some(since) { since + 1 } else { ancestor.born.first }
   lost_by = rule_on(country.rules, day).lost_by
   subject.person == id
-    and is_searched_country(
-      subject,
-      ancestor,
-      naturalized_from(line, at, ancestor),
-      child,
-      country.code,
-    )
-    and has_begun
-    and day <= child.born.last
+    and is_searched_country(subject, ancestor, naturalized, child, country.code)
+    and first <= day <= child.born.last
     and match subject.kind {
       :naturalization => lost_by.has(:foreign_naturalization)
       :renunciation => lost_by.has(:renunciation)
