@@ -95,6 +95,7 @@ fn update(edit tx: Tx, rows: OwnFamily, before: Family, after: Family) {
 
 fn check(family: Family, saved: People) {
   claim if succeeds { not checks.has_too_young_parent(family.people) }
+  claim if succeeds { not checks.hands_on_papers(family, saved) }
 
   checks.before_saving(family, saved, dates.today()) catch refusal { fail refusal.to_error() }
 }
