@@ -254,7 +254,7 @@ It has these limits:
 What's proved holds for every input, and `stet prove --thorough` checks it. What's only tested has been
 tried on examples and on random inputs, which `stet test --thorough --scripts` runs.
 
-Proved of dates and outcomes:
+### Proved of dates and outcomes
 - Narrowing keeps every choice of days that's in order, and refuses no family that has one. It adds
   no day, and changes nothing but dates.
 - Each step from parent to child is judged by the rule in force on the child's birth date, and the
@@ -267,7 +267,7 @@ Proved of dates and outcomes:
 - The report holds exactly when some line does, and is broken exactly when all are. No record or
   search changes an outcome.
 
-Proved of routes and documents:
+### Proved of routes and documents
 - Each birth or naturalization in the country, of the applicant or an ancestor, has one route for
   each way down to the applicant. Each branch with neither has one too, and there are no others.
 - Each route is listed under its outcome. It has a step for each parent and child, which shows those
@@ -275,7 +275,7 @@ Proved of routes and documents:
 - A live route asks for just the documents that it rests on and that aren't on record, and a broken
   one for none. The report asks for just those that its routes do.
 
-Proved of searches:
+### Proved of searches
 - A live route's gaps are just the days that "Searches" above calls for and that no matching search
   covers. A broken route has none, and the report's are just its routes'. Entries are sorted and never
   empty or repeated, and gaps are unbroken runs, earliest first.
@@ -292,13 +292,14 @@ Proved of searches:
 - The server makes no report on a family with an event whose days are all covered by matching searches.
   That those are just its possible days is only tested.
 
-Proved of refusals:
+### Proved of refusals
 - A family with a birth parent who's too young gets no report, and fails the check that's made before
   a save. That each save makes this check is only tested. No other family fails the test of age.
 - No change that's written to a case replaces someone whom a record or a search still names, and the
   check for that refuses nothing else.
 
-Proved of the report's other lists, each of which is sorted and has no repeats:
+### Proved of the report's other lists
+- Each of these three is sorted, and has no repeats.
 - `places_without_rules` has just those places of the applicant and their ancestors that aren't
   entered countries. Finding which countries are entered is only tested.
 - `not_linked` has just the people who are neither the applicant nor an ancestor.
@@ -306,7 +307,7 @@ Proved of the report's other lists, each of which is sorted and has no repeats:
   its lowest five cases. Finding those records, in just the other cases that the caller can read, is
   only tested.
 
-Where the proofs stop:
+### Where the proofs stop
 - They follow the reading of SPEC.md that's given here and, for the finer rules, in NOTES.md. It's
   written out in src/specs/, where transmission.stet says when a line holds, screening.stet what a
   route has to show, and searches.stet what to search.
@@ -315,28 +316,27 @@ Where the proofs stop:
 - They start from a family and rules that have been loaded and accepted, and end before the report is
   written as JSON. They don't say that a screening finishes, without a panic or running out of memory.
 
-Only tested:
-- The reasons given for a verdict, whether each is certain, the rules that are named, the dates to
-  confirm (that they're enough, and that each matters), and the order of the routes. Random families'
-  reports are compared with a model that tries every date.
-- That a family with no choice of days in order is refused, and that each step's verdict is the one
-  for just the days that are in order. Both are compared with the model, as is each line's outcome.
-- That removing the people who aren't linked leaves the rest of a report as it was, where their
-  dates narrow nobody else's.
-- That `lived_in` changes no outcome, step or document, and that searches change no step's reasons.
-- That a case is listed as having a birth on file only while it has that record, and never to another
-  client. Also that the dates compared are those that were given, and that the list changes nothing
-  else in the report.
-- Reading dates, and the other reasons for which a family is refused.
-- Storage, cases saved by earlier versions, retries, changes made at the same time, and that the
-  reply is `screen`'s report on the narrowed family.
-- That only a case's owner changes it, that no reply to another client depends on who is in it, that
-  only advisers change the rules, and that only the admin makes an adviser.
-- That only an account's holder and the admin replace its token, and that a token is good for one
-  replacement, even if several requests race.
-- That requests don't make the server fail. One test sends generated ones, and test/largest.py sends
-  the largest rule set and case that are allowed, and fills one account with namesakes. An adviser's
+### Only tested
+- Each verdict has the right reasons and rules, and says rightly whether each reason is certain. The
+  dates to confirm are enough, and each of them matters. The routes come in the right order. For all of
+  these, random families' reports are compared with a slow model that tries every date.
+- A family is refused if no choice of its days is in order. Each step's verdict, and each line's
+  outcome, is the one for just the days that are in order. These are compared with the model too.
+- Removing the people who aren't linked leaves the rest of a report as it was, where their dates narrow
+  nobody else's.
+- `lived_in` changes no outcome, step or document, and searches change no step's reasons.
+- A case is listed as having a birth on file only while it has that record, and never to another
+  client. The dates compared are those that were given, and the list changes nothing else in the report.
+- Dates are read correctly, and a family gets the other refusals, in the order that's given above.
+- Cases are stored faithfully, even with retries or changes made at the same time, and those that
+  earlier versions saved still open. A screening's reply is the proved report on the narrowed family.
+- Only a case's owner changes it, and no reply to another client depends on who is in it. Only advisers
+  change the rules, and only the admin makes an adviser.
+- Only an account's holder and the admin replace its token, and a token is good for one replacement,
+  even if several requests race.
+- Requests don't make the server fail. One test sends generated ones, and test/largest.py sends the
+  largest rule set and case that are allowed, and fills one account with namesakes. An adviser's
   screening can still run out of memory, with 507, beside half a million namesakes on record.
 
-Checked at run time: a family is checked whole before each save, and a rule set has to cover every
-day once whenever it's entered or loaded.
+Two things are also checked as the service runs. A family is checked whole before each save, and a
+country's rules have to cover every day once, whenever they're entered or loaded.
